@@ -1,5 +1,6 @@
 // A job is a program whose fate is known. The only way to make one is to run the program until it
 // finishes or repeats.
+import ./kinds { Kind }
 import ./machine {
   Lamps, Program, is_done_after, is_unfinished_before, lamps_after, never_finishes,
 }
@@ -8,7 +9,7 @@ import ./machine {
 pub type Fate = finishes(length: Size) | loops(lead_in: Size, period: Size)
 
 pub type Job {
-  pub readonly name: Text,
+  pub readonly kind: Kind,
   pub readonly program: Program,
   pub readonly start: Lamps,
   pub readonly fate: Fate,
@@ -28,7 +29,7 @@ pub type Job {
 
 // Runs the program to establish its fate. Returns none if it has nothing to do, or if it has
 // neither finished nor repeated after `max_minutes`.
-pub fn Job.from_trial(name: Str, program: Program, start: Lamps, max_minutes: Size) -> Job? {
+pub fn Job.from_trial(kind: Kind, program: Program, start: Lamps, max_minutes: Size) -> Job? {
   claim if result is some(job) { job.program == program and job.start == start }
 
   if program.goal.is_met(start) { return none }
@@ -41,12 +42,12 @@ pub fn Job.from_trial(name: Str, program: Program, start: Lamps, max_minutes: Si
     seen.push(lamps)
     lamps = program.step(lamps)
     if program.goal.is_met(lamps) {
-      return Job { name, program, start, fate: :finishes(seen.size) }
+      return Job { kind, program, start, fate: :finishes(seen.size) }
     }
 
     if seen.find(lamps) is some(lead_in) {
       proof machine.repeat_means_endless(program, start, lead_in, seen.size)
-      return Job { name, program, start, fate: :loops(lead_in, seen.size - lead_in) }
+      return Job { kind, program, start, fate: :loops(lead_in, seen.size - lead_in) }
     }
   }
 

@@ -7,9 +7,9 @@ test "a trial finds when a job finishes, or how it loops" {
 
 test "a program that outlasts its trial, or has nothing to do, isn't a job" {
   program = working(1).program
-  expect Job.from_trial("", program, [10, 0, 0, 0, 0], 10)?.fate == :finishes(10)
-  expect Job.from_trial("", program, [11, 0, 0, 0, 0], 10) is none
-  expect Job.from_trial("", program, [0, 0, 0, 0, 0], 10) is none
+  expect Job.from_trial(:payroll, program, [10, 0, 0, 0, 0], 10)?.fate == :finishes(10)
+  expect Job.from_trial(:payroll, program, [11, 0, 0, 0, 0], 10) is none
+  expect Job.from_trial(:payroll, program, [0, 0, 0, 0, 0], 10) is none
 }
 
 test "a run shows each step, and finishes on its minute" {
@@ -24,7 +24,7 @@ test "a loop's lead-in and period are the shortest that there are" (
   program: Program,
   start: Lamps,
 ) {
-  job = Job.from_trial("", program, start, 100) else return
+  job = Job.from_trial(:payroll, program, start, 100) else return
   :loops(lead_in, period) = job.fate else return
   var run = Run.new(job), patterns = Set<Lamps>()
   for _ in 0..300 {

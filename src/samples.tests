@@ -9,7 +9,7 @@ pub fn working(length: Counter) -> Job {
     goal: :dark(0),
   }
 
-  Job.from_trial("WORKER", program, [length, 0, 0, 0, 0], 64) else panic("it has no work")
+  Job.from_trial(:payroll, program, [length, 0, 0, 0, 0], 64) else panic("it has no work")
 }
 
 // A job that counts from 0 to `last` over and over, after a first minute that never comes back.
@@ -19,5 +19,5 @@ pub fn looping(last: Counter) -> Job {
     goal: :full(1),
   }
 
-  Job.from_trial("LOOPER", program, [63, 0, 0, 0, 0], 65) else panic("it didn't repeat")
+  Job.from_trial(:cipher, program, [63, 0, 0, 0, 0], 65) else panic("it didn't repeat")
 }

@@ -1,0 +1,27 @@
+import ./job { Run }
+
+test "a night's number decides its jobs" { expect deal(7) == deal(7) and deal(7) != deal(8) }
+
+test "every hand has each kind of job, and two to four loops" (seed: Int) {
+  var rng = random.new(seed)
+  hand = deal_hand(edit rng)
+  expect hand.size == 6 and Kind.all.all(kind => hand.any(job => job.kind == kind))
+  expect 2 <= hand.count(job => job.fate is :loops(_, _)) <= 4
+}
+
+test "a job's name doesn't give its fate away" {
+  kind = each(Kind.all)
+  jobs = deal(1).filter(job => job.kind == kind)
+  expect jobs.any(job => job.fate is :loops(_, _)) and jobs.any(job => job.fate is :finishes(_))
+}
+
+test "a dealt job finishes in 30 to 180 minutes, or is still running after a whole night" {
+  for job in deal(each(1, 2, 3)) {
+    var run = Run.new(job)
+    while run.age < 480 and not run.has_finished() { run.step() }
+    match job.fate {
+      :finishes(length) => expect run.age == length and 30 <= length <= 180
+      :loops(_, period) => expect run.age == 480 and 18 <= period <= 72
+    }
+  }
+}
