@@ -1,0 +1,110 @@
+// The rules of a night: six cabinets, a queue of jobs, and a log of those that have left.
+import ./cabinet { Cabinet }
+import ./job { Job, Run }
+
+pub const cabinet_count = 6
+pub const night_minutes = 8 * 60
+
+pub type Place = Int where 0 <= it < cabinet_count
+pub type Minute = Int where 0 <= it <= night_minutes
+
+pub type Ending = finished | canceled
+
+// A job as it was when it ended.
+pub data Entry { minute: Minute, place: Place, run: Run, ending: Ending }
+
+pub type Night {
+  pub readonly minute: Minute = 0,
+  // A cabinet is none once the queue has nothing left for it.
+  pub readonly cabinets: [Cabinet?; cabinet_count] = [none, none, none, none, none, none],
+  pub readonly queue: List<Job>,
+  pub readonly log: List<Entry> = [],
+  pub readonly score: Size = 0,
+}
+  // The log is right about which jobs finished.
+  claim every entry in @log { (entry.ending is :finished) == entry.run.has_finished() }
+  // The score is the running time of the jobs that finished, and of no others.
+  claim @score == @log.sum(entry => if entry.ending is :finished { entry.run.age } else { 0 })
+
+pub fn Night.new(take jobs: List<Job>) -> Night {
+  claim result.minute == 0 and result.log.is_empty()
+
+  var night = Night { queue: jobs }
+  for place in 0..cabinet_count { night.admit(place) }
+  night
+}
+
+pub fn Night.is_over(self) -> Bool { @minute == night_minutes }
+
+pub fn Night.is_running(self, place: Place) -> Bool {
+  @cabinets[place] is some(cabinet) and cabinet.is_running()
+}
+
+// What a cabinet has to earn in the next minute: its job's length, if that's the job's last minute.
+spec fn pay_due(cabinet: Cabinet?) -> Int {
+  some(Cabinet { run, .. }) = cabinet else return 0
+  if run.job.fate is :finishes(length) and run.age + 1 == length { length } else { 0 }
+}
+
+// Lets a minute pass.
+pub fn Night.advance(edit self) {
+  require not @is_over()
+
+  claim @minute == old @minute + 1
+  claim @score == old @score + (old @cabinets).sum(cabinet => pay_due(cabinet))
+  claim @log.starts_with(old @log)
+
+  @minute += 1
+  for place in 0..cabinet_count {
+    invariant @score == old @score + (old @cabinets)[..place].sum(cabinet => pay_due(cabinet))
+    invariant every later in place..cabinet_count { @cabinets[later] == (old @cabinets)[later] }
+    invariant @log.starts_with(old @log)
+
+    @advance_cabinet(place)
+  }
+}
+
+fn Night.advance_cabinet(edit self, place: Place) {
+  claim @minute == old @minute and @log.starts_with(old @log)
+  claim @score == old @score + pay_due(old @cabinets[place])
+  claim every other: Place { other == place or @cabinets[other] == (old @cabinets)[other] }
+
+  edit cabinet = @cabinets[place] else return
+  if cabinet.advance() {
+    @score += cabinet.run.age
+    @log.push(Entry { minute: @minute, place, run: cabinet.run, ending: :finished })
+  } else if cabinet.is_unloaded() {
+    @admit(place)
+  }
+}
+
+// Throws out a running job, and admits the next. It's too late for one that has just finished.
+pub fn Night.cancel(edit self, place: Place) {
+  require not @is_over()
+
+  claim @score == old @score
+  claim if (old @cabinets)[place] is some(before) and before.is_running() {
+    @log == old @log + [Entry { minute: @minute, place, run: before.run, ending: :canceled }]
+      and @cabinets[place]?.run.job == (old @queue).first()
+  } else {
+    self == old self
+  }
+
+  claim every other: Place { other == place or @cabinets[other] == (old @cabinets)[other] }
+
+  cabinet = @cabinets[place] else return
+  if not cabinet.is_running() { return }
+  @log.push(Entry { minute: @minute, place, run: cabinet.run, ending: :canceled })
+  @admit(place)
+}
+
+fn Night.admit(edit self, place: Place) {
+  @cabinets[place] = if @queue.is_empty() { none } else { Cabinet.new(@queue.remove(0)) }
+}
+
+// The night starts at ten in the evening.
+pub fn clock_time(minute: Minute) -> Text {
+  "{((22 + minute / 60) % 24).zero_pad(2)}:{(minute % 60).zero_pad(2)}"
+}
+
+expect clock_time(0) == "22:00" and clock_time(125) == "00:05" and clock_time(480) == "06:00"
