@@ -1,0 +1,129 @@
+// Draws the machine room. Nothing here may look at a job's fate, which is the player's to guess.
+import extra/tui { Frame, Style }
+import ./app { App }
+import ./cabinet { Cabinet }
+import ./machine { Counter, Goal, Row, lamps_per_row }
+import ./night { Entry, Night, Place, clock_time, night_minutes }
+import ./paint { amber, bright, faint, green, muted, plain }
+
+// The cabinets stand in two rows, with a column of other panels to their right.
+pub const cabinets_across = 3
+const panel_size = (20, 9)
+
+const row_letters = ["A", "B", "C", "D", "E"]
+
+pub fn draw(edit frame: Frame, app: App) {
+  draw_header(edit frame, app)
+  for place, cabinet in app.night.cabinets {
+    panel = cabinet_panel(cabinet, place, place == app.selected)
+    put_panel(edit frame, place % cabinets_across, place / cabinets_across, panel)
+  }
+
+  put_panel(edit frame, cabinets_across, 1, queue_panel(app.night))
+
+  if app.night.cabinets[app.selected] is some(cabinet) {
+    frame.put(1, 19, cabinet.run.job.kind.advice, plain)
+  }
+
+  if app.night.log.last() is some(entry) { frame.put(1, 20, log_line(entry), muted) }
+
+  paint.key_help(edit frame, 22, [("1-6 or arrows", "choose"), ("x", "cancel the job")])
+  paint.key_help(edit frame, 23, [("space", "pause"), ("- +", "speed"), ("q", "quit")])
+}
+
+fn put_panel(edit frame: Frame, across: Size, down: Size, panel: Frame) {
+  frame.put_frame(across * panel_size.0, 1 + down * panel_size.1, panel)
+}
+
+fn draw_header(edit frame: Frame, app: App) {
+  frame.put(1, 0, "WILL IT EVER FINISH", amber)
+  frame.put(22, 0, clock_time(app.night.minute), bright)
+  paint.bar(edit frame, 28, 0, 24, app.night.minute, night_minutes, plain)
+  if app.is_paused {
+    frame.put(53, 0, "PAUSED", amber)
+  } else {
+    frame.put(53, 0, app.speed.name, muted)
+  }
+
+  frame.put(62, 0, "Score {app.night.score}", green)
+}
+
+fn cabinet_panel(occupant: Cabinet?, place: Place, is_selected: Bool) -> Frame {
+  var panel = paint.blank(panel_size)
+  weight: paint.Border = if is_selected { :heavy } else { :light }
+  border_style = if is_selected { bright } else { faint }
+  cabinet = occupant else {
+    paint.border(edit panel, weight, border_style, "{place + 1}", muted)
+    panel.put(2, 3, "The queue has", muted)
+    panel.put(2, 4, "run out.", muted)
+    return panel
+  }
+
+  run = cabinet.run
+  title = "{place + 1} {run.job.kind.title}"
+  paint.border(edit panel, weight, border_style, title, if is_selected { bright } else { plain })
+
+  goal = run.job.program.goal
+  for row, counter in run.lamps {
+    panel.put(2, 1 + row, row_letters[row], if is_in_goal(goal, row) { bright } else { muted })
+    draw_lamps(edit panel, row, counter, if cabinet.is_running() { amber } else { green })
+  }
+
+  panel.put(2, 6, goal_text(goal), plain)
+  if cabinet.is_running() {
+    panel.put(2, 7, "ran {run.age} min", muted)
+  } else {
+    panel.put(2, 7, "FINISHED +{run.age}", green)
+  }
+
+  panel
+}
+
+// The counter's highest bit is on the left.
+fn draw_lamps(edit panel: Frame, row: Row, counter: Counter, style: Style) {
+  for lamp in 0..lamps_per_row {
+    is_lit = (counter >> (lamps_per_row - 1 - lamp)) % 2 == 1
+    panel.put(
+      4 + 2 * lamp,
+      1 + row,
+      if is_lit { "●" } else { "○" },
+      if is_lit { style } else { faint },
+    )
+  }
+}
+
+fn is_in_goal(goal: Goal, row: Row) -> Bool {
+  match goal {
+    :dark(only) | :full(only) => row == only
+    :same(first, second) => row == first or row == second
+  }
+}
+
+fn goal_text(goal: Goal) -> Text {
+  match goal {
+    :dark(row) => "until {row_letters[row]} is dark"
+    :full(row) => "until {row_letters[row]} is full"
+    :same(first, second) => "until {row_letters[first]} equals {row_letters[second]}"
+  }
+}
+
+fn queue_panel(night: Night) -> Frame {
+  var panel = paint.blank(panel_size)
+  paint.border(edit panel, :light, faint, "QUEUE", plain)
+  for at, job in night.queue.first_items(5) {
+    panel.put(2, 1 + at, job.kind.title, if at == 0 { plain } else { muted })
+  }
+
+  panel.put(2, 7, "{night.queue.size} waiting", muted)
+  panel
+}
+
+fn log_line(entry: Entry) -> Text {
+  what = match entry.ending {
+    :finished => "finished"
+    :canceled => "was canceled"
+  }
+
+  job = "{entry.run.job.kind.title} in cabinet {entry.place + 1}"
+  "{clock_time(entry.minute)}  {job} {what} after {entry.run.age} min."
+}
