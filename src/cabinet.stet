@@ -1,10 +1,33 @@
-// A cabinet with a job in it.
+// A cabinet with a job in it, and what the operator has done to keep an eye on that job.
 import ./job { Job, Run }
+import ./machine { Lamps, lamps_after }
 
 // A finished job stays on show for this long, so that the operator can see how it ended.
 const unloading_minutes = 3
 
-pub type Cabinet { pub readonly run: Run, minutes_unloading: Size = 0 }
+// The lamps as they were when the job had run for `age` minutes.
+pub data FrozenCopy { lamps: Lamps, age: Size }
+
+pub type Cabinet {
+  pub readonly run: Run,
+  pub readonly frozen: FrozenCopy? = none,
+  // Whether the lamps have ever come back to a frozen copy. This outlasts the copy.
+  pub readonly has_repeated: Bool = false,
+  minutes_unloading: Size = 0,
+}
+  // The copy is a pattern that this job really showed.
+  claim if @frozen is some(frozen) {
+    frozen.age <= @run.age
+      and frozen.lamps == lamps_after(@run.job.program, @run.job.start, frozen.age)
+  }
+  // A working job is never called a loop.
+  claim if @has_repeated { @run.job.fate is :loops(_, _) }
+  // No repeat of the copy is missed.
+  claim if @frozen is some(frozen) and not @has_repeated {
+    every age in frozen.age + 1..@run.age + 1 {
+      lamps_after(@run.job.program, @run.job.start, age) != frozen.lamps
+    }
+  }
 
 pub fn Cabinet.new(take job: Job) -> Cabinet { Cabinet { run: Run.new(job) } }
 
@@ -16,7 +39,7 @@ pub fn Cabinet.is_unloaded(self) -> Bool {
 
 // Lets a minute pass, and returns whether the job finished in it.
 pub fn Cabinet.advance(edit self) -> Bool {
-  claim @run.job == old @run.job
+  claim @run.job == old @run.job and @frozen == old @frozen
   claim @run.age == old @run.age + if (old self).is_running() { 1 } else { 0 }
   claim result == ((old self).is_running() and not @is_running())
 
@@ -26,5 +49,18 @@ pub fn Cabinet.advance(edit self) -> Bool {
   }
 
   @run.step()
+  if @frozen is some(frozen) and frozen.lamps == @run.lamps {
+    proof machine.repeat_means_endless(@run.job.program, @run.job.start, frozen.age, @run.age)
+    @has_repeated = true
+  }
+
   @run.has_finished()
 }
+
+pub fn Cabinet.freeze(edit self) {
+  claim @run == old @run and @frozen == FrozenCopy { lamps: @run.lamps, age: @run.age }
+
+  @frozen = FrozenCopy { lamps: @run.lamps, age: @run.age }
+}
+
+pub fn Cabinet.discard_copy(edit self) { @frozen = none }

@@ -98,6 +98,28 @@ pub fn Night.cancel(edit self, place: Place) {
   @admit(place)
 }
 
+// Freezes a copy of a running job's lamps. There's only one copy, so any other is given up.
+pub fn Night.freeze(edit self, place: Place) {
+  claim has_same_work(self, old self)
+  claim if (old self).is_running(place) {
+    every other: Place { (@cabinets[other]?.frozen is not none) == (other == place) }
+  }
+
+  if not @is_running(place) { return }
+  for other in 0..cabinet_count {
+    edit cabinet = @cabinets[other] else continue
+    if other == place { cabinet.freeze() } else { cabinet.discard_copy() }
+  }
+}
+
+// Whether two nights differ only in how they're being watched.
+spec fn has_same_work(night: Night, other: Night) -> Bool {
+  night.minute == other.minute
+    and night.queue == other.queue
+    and night.log == other.log
+    and every place: Place { night.cabinets[place]?.run == other.cabinets[place]?.run }
+}
+
 fn Night.admit(edit self, place: Place) {
   @cabinets[place] = if @queue.is_empty() { none } else { Cabinet.new(@queue.remove(0)) }
 }

@@ -69,3 +69,45 @@ test "no job is lost or run twice, and no minute is paid twice" (moves: List<(Pl
   expect everywhere.size == jobs.size and jobs.all(job => everywhere.has(job))
   expect night.score <= cabinet_count * night.minute
 }
+
+fn Night.has_repeated(self, place: Place) -> Bool { @cabinets[place]?.has_repeated == true }
+
+fn Night.copy_count(self) -> Size { @cabinets.count(cabinet => cabinet?.frozen is not none) }
+
+test "a copy catches a loop after exactly one period, and the mark stays when the copy moves" {
+  var night = Night.new([looping(9), working(40)])
+  night.wait(1)
+  night.freeze(0)
+  night.wait(9)
+  expect not night.has_repeated(0)
+  night.wait(1)
+  expect night.has_repeated(0)
+  night.freeze(1)
+  night.wait(29)
+  expect night.has_repeated(0) and not night.has_repeated(1) and night.copy_count() == 1
+}
+
+test "a copy that's frozen before the loop begins never matches" {
+  var night = Night.new([looping(9)])
+  night.freeze(0)
+  night.wait(100)
+  expect not night.has_repeated(0)
+}
+
+test "the copy and its mark leave with their job, even if the next job is just like it" {
+  var night = Night.new(List.filled(7, looping(9)))
+  night.wait(1)
+  night.freeze(0)
+  night.wait(10)
+  night.cancel(0)
+  night.wait(30)
+  expect night.copy_count() == 0 and not night.has_repeated(0)
+}
+
+test "the copy isn't given up for a cabinet that has nothing running" {
+  var night = Night.new([looping(9), working(5)])
+  night.wait(5)
+  night.freeze(0)
+  night.freeze(each(1, 2))
+  expect night.cabinets[0]?.frozen is not none and night.copy_count() == 1
+}

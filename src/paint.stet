@@ -15,6 +15,7 @@ pub const plain = ink(250)
 pub const muted = ink(244)
 pub const faint = ink(239)
 pub const amber = ink(214, bold: true)
+pub const ice = ink(117, bold: true)
 pub const green = ink(77, bold: true)
 pub const red = ink(203, bold: true)
 

@@ -4,7 +4,7 @@ import ./app { App }
 import ./cabinet { Cabinet }
 import ./machine { Counter, Goal, Row, lamps_per_row }
 import ./night { Entry, Night, Place, clock_time, night_minutes }
-import ./paint { amber, bright, faint, green, muted, plain }
+import ./paint { amber, bright, faint, green, ice, muted, plain, red }
 
 // The cabinets stand in two rows, with a column of other panels to their right.
 pub const cabinets_across = 3
@@ -19,6 +19,7 @@ pub fn draw(edit frame: Frame, app: App) {
     put_panel(edit frame, place % cabinets_across, place / cabinets_across, panel)
   }
 
+  put_panel(edit frame, cabinets_across, 0, copy_panel(app.night))
   put_panel(edit frame, cabinets_across, 1, queue_panel(app.night))
 
   if app.night.cabinets[app.selected] is some(cabinet) {
@@ -27,7 +28,11 @@ pub fn draw(edit frame: Frame, app: App) {
 
   if app.night.log.last() is some(entry) { frame.put(1, 20, log_line(entry), muted) }
 
-  paint.key_help(edit frame, 22, [("1-6 or arrows", "choose"), ("x", "cancel the job")])
+  paint.key_help(edit frame, 22, [
+    ("1-6 or arrows", "choose"),
+    ("f", "freeze a copy"),
+    ("x", "cancel the job"),
+  ])
   paint.key_help(edit frame, 23, [("space", "pause"), ("- +", "speed"), ("q", "quit")])
 }
 
@@ -70,13 +75,54 @@ fn cabinet_panel(occupant: Cabinet?, place: Place, is_selected: Bool) -> Frame {
   }
 
   panel.put(2, 6, goal_text(goal), plain)
-  if cabinet.is_running() {
-    panel.put(2, 7, "ran {run.age} min", muted)
-  } else {
+  mark_matching_rows(edit panel, cabinet)
+  if not cabinet.is_running() {
     panel.put(2, 7, "FINISHED +{run.age}", green)
+  } else if cabinet.has_repeated {
+    panel.put(2, 7, "REPEATS FOREVER", red)
+  } else {
+    panel.put(2, 7, "ran {run.age} min", muted)
+    if cabinet.frozen is not none { panel.put(14, 7, "copy", ice) }
   }
 
   panel
+}
+
+fn copy_panel(night: Night) -> Frame {
+  var panel = paint.blank(panel_size)
+  for place, occupant in night.cabinets {
+    cabinet = occupant else continue
+    frozen = cabinet.frozen else continue
+    paint.border(edit panel, :light, ice, "COPY OF {place + 1}", ice)
+    for row, counter in frozen.lamps {
+      panel.put(2, 1 + row, row_letters[row], muted)
+      draw_lamps(edit panel, row, counter, ice)
+    }
+
+    mark_matching_rows(edit panel, cabinet)
+    panel.put(2, 6, "{cabinet.run.age - frozen.age} min ago", plain)
+    if cabinet.has_repeated {
+      panel.put(2, 7, "job has repeated", red)
+    } else {
+      panel.put(2, 7, "no repeat yet", muted)
+    }
+
+    return panel
+  }
+
+  paint.border(edit panel, :light, faint, "FROZEN COPY", plain)
+  for at, line in ["Press f to hold", "one pattern here", "and see whether", "it comes back."] {
+    panel.put(2, 2 + at, line, muted)
+  }
+
+  panel
+}
+
+fn mark_matching_rows(edit panel: Frame, cabinet: Cabinet) {
+  frozen = cabinet.frozen else return
+  for row, counter in frozen.lamps {
+    if counter == cabinet.run.lamps[row] { panel.put(16, 1 + row, "=", ice) }
+  }
 }
 
 // The counter's highest bit is on the left.

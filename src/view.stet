@@ -36,6 +36,7 @@ fn show_room(edit app: App) {
   if ui.is_pressed(:char('q')) { ui.quit() }
   if not app.night.is_over() {
     selection_keys(edit app)
+    if ui.is_pressed(:char('f')) { app.night.freeze(app.selected) }
     if ui.is_pressed(:char('x')) { app.night.cancel(app.selected) }
     run_clock(edit app)
   }

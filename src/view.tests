@@ -112,3 +112,26 @@ test "a screen of any size can be drawn" (columns: u8, rows: u8) {
   player.session.resize((Int(columns), Int(rows)))
   _ = player.screen()
 }
+
+test "f freezes a copy, which marks the rows that match and then the repeat" {
+  var player = playing([working(40), looping(9)])
+  player.wait(1500ms)
+  player.press("2f")
+  player.wait(2s)
+  expect player.panel(3, 0).join("\n") == """
+    ╭ COPY OF 2 ───────╮
+    │ A ○ ○ ○ ○ ● ○    │
+    │ B ○ ○ ○ ○ ○ ○ =  │
+    │ C ○ ○ ○ ○ ○ ○ =  │
+    │ D ○ ○ ○ ○ ○ ○ =  │
+    │ E ○ ○ ○ ○ ○ ○ =  │
+    │ 4 min ago        │
+    │ no repeat yet    │
+    ╰──────────────────╯
+    """
+  expect not player.screen().contains("REPEATS")
+  player.wait(3s)
+  expect player.panel(1, 0).count(line => line.contains("=")) == 5
+  expect player.panel(1, 0)[7].contains("REPEATS FOREVER")
+  expect player.panel(3, 0)[7].contains("job has repeated")
+}
