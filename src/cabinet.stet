@@ -1,6 +1,6 @@
 // A cabinet with a job in it, and what the operator has done to keep an eye on that job.
 import ./job { Job, Run }
-import ./machine { Lamps, lamps_after }
+import ./machine { Lamps, Row, lamps_after, row_count }
 
 // A finished job stays on show for this long, so that the operator can see how it ended.
 const unloading_minutes = 3
@@ -13,6 +13,7 @@ pub type Cabinet {
   pub readonly frozen: FrozenCopy? = none,
   // Whether the lamps have ever come back to a frozen copy. This outlasts the copy.
   pub readonly has_repeated: Bool = false,
+  pub readonly is_dimmed: [Bool; row_count] = [false; row_count],
   minutes_unloading: Size = 0,
 }
   // The copy is a pattern that this job really showed.
@@ -64,3 +65,5 @@ pub fn Cabinet.freeze(edit self) {
 }
 
 pub fn Cabinet.discard_copy(edit self) { @frozen = none }
+
+pub fn Cabinet.toggle_dimming(edit self, row: Row) { @is_dimmed[row] = not @is_dimmed[row] }

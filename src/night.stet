@@ -1,6 +1,7 @@
 // The rules of a night: six cabinets, a queue of jobs, and a log of those that have left.
 import ./cabinet { Cabinet }
 import ./job { Job, Run }
+import ./machine { Row }
 
 pub const cabinet_count = 6
 pub const night_minutes = 8 * 60
@@ -110,6 +111,12 @@ pub fn Night.freeze(edit self, place: Place) {
     edit cabinet = @cabinets[other] else continue
     if other == place { cabinet.freeze() } else { cabinet.discard_copy() }
   }
+}
+
+pub fn Night.toggle_dimming(edit self, place: Place, row: Row) {
+  claim has_same_work(self, old self)
+
+  if edit @cabinets[place] is some(cabinet) { cabinet.toggle_dimming(row) }
 }
 
 // Whether two nights differ only in how they're being watched.

@@ -2,7 +2,7 @@
 import extra/tui { Frame, Style }
 import ./app { App }
 import ./cabinet { Cabinet }
-import ./machine { Counter, Goal, Row, lamps_per_row }
+import ./machine { Goal, Lamps, Row, lamps_per_row }
 import ./night { Entry, Night, Place, clock_time, night_minutes }
 import ./paint { amber, bright, faint, green, ice, muted, plain, red }
 
@@ -31,7 +31,8 @@ pub fn draw(edit frame: Frame, app: App) {
   paint.key_help(edit frame, 22, [
     ("1-6 or arrows", "choose"),
     ("f", "freeze a copy"),
-    ("x", "cancel the job"),
+    ("a-e", "dim a row"),
+    ("x", "cancel job"),
   ])
   paint.key_help(edit frame, 23, [("space", "pause"), ("- +", "speed"), ("q", "quit")])
 }
@@ -69,11 +70,12 @@ fn cabinet_panel(occupant: Cabinet?, place: Place, is_selected: Bool) -> Frame {
   paint.border(edit panel, weight, border_style, title, if is_selected { bright } else { plain })
 
   goal = run.job.program.goal
-  for row, counter in run.lamps {
-    panel.put(2, 1 + row, row_letters[row], if is_in_goal(goal, row) { bright } else { muted })
-    draw_lamps(edit panel, row, counter, if cabinet.is_running() { amber } else { green })
+  for row, letter in row_letters {
+    panel.put(2, 1 + row, letter, if is_in_goal(goal, row) { bright } else { muted })
   }
 
+  lit_style = if cabinet.is_running() { amber } else { green }
+  draw_lamps(edit panel, run.lamps, cabinet.is_dimmed, lit_style)
   panel.put(2, 6, goal_text(goal), plain)
   mark_matching_rows(edit panel, cabinet)
   if not cabinet.is_running() {
@@ -94,11 +96,8 @@ fn copy_panel(night: Night) -> Frame {
     cabinet = occupant else continue
     frozen = cabinet.frozen else continue
     paint.border(edit panel, :light, ice, "COPY OF {place + 1}", ice)
-    for row, counter in frozen.lamps {
-      panel.put(2, 1 + row, row_letters[row], muted)
-      draw_lamps(edit panel, row, counter, ice)
-    }
-
+    for row, letter in row_letters { panel.put(2, 1 + row, letter, muted) }
+    draw_lamps(edit panel, frozen.lamps, cabinet.is_dimmed, ice)
     mark_matching_rows(edit panel, cabinet)
     panel.put(2, 6, "{cabinet.run.age - frozen.age} min ago", plain)
     if cabinet.has_repeated {
@@ -125,16 +124,21 @@ fn mark_matching_rows(edit panel: Frame, cabinet: Cabinet) {
   }
 }
 
-// The counter's highest bit is on the left.
-fn draw_lamps(edit panel: Frame, row: Row, counter: Counter, style: Style) {
-  for lamp in 0..lamps_per_row {
-    is_lit = (counter >> (lamps_per_row - 1 - lamp)) % 2 == 1
-    panel.put(
-      4 + 2 * lamp,
-      1 + row,
-      if is_lit { "●" } else { "○" },
-      if is_lit { style } else { faint },
-    )
+// A counter's highest bit is on the left. A dimmed row has smaller lamps, so that it looks dim even
+// without colors, and can still be read.
+fn draw_lamps(edit panel: Frame, lamps: Lamps, is_dimmed: [Bool], lit_style: Style) {
+  for row, counter in lamps {
+    for lamp in 0..lamps_per_row {
+      is_lit = (counter >> (lamps_per_row - 1 - lamp)) % 2 == 1
+      (shape, style) = match (is_lit, is_dimmed[row]) {
+        (true, false) => ("●", lit_style)
+        (false, false) => ("○", faint)
+        (true, true) => ("•", muted)
+        (false, true) => ("·", faint)
+      }
+
+      panel.put(4 + 2 * lamp, 1 + row, shape, style)
+    }
   }
 }
 

@@ -38,6 +38,10 @@ fn show_room(edit app: App) {
     selection_keys(edit app)
     if ui.is_pressed(:char('f')) { app.night.freeze(app.selected) }
     if ui.is_pressed(:char('x')) { app.night.cancel(app.selected) }
+    for row, letter in ['a', 'b', 'c', 'd', 'e'] {
+      if ui.is_pressed(:char(letter)) { app.night.toggle_dimming(app.selected, row) }
+    }
+
     run_clock(edit app)
   }
 

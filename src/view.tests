@@ -135,3 +135,35 @@ test "f freezes a copy, which marks the rows that match and then the repeat" {
   expect player.panel(1, 0)[7].contains("REPEATS FOREVER")
   expect player.panel(3, 0)[7].contains("job has repeated")
 }
+
+test "a letter dims a row of the chosen cabinet and of its copy, until it's pressed again" {
+  var player = playing(List.filled(7, working(0b101100)))
+  player.press("fa")
+  expect player.panel(0, 0)[1].contains("A • · • • · ·")
+  expect player.panel(3, 0)[1].contains("A • · • • · ·")
+  expect player.panel(0, 0)[2].contains("B ○ ○ ○ ○ ○ ○")
+  expect player.panel(1, 0)[1].contains("A ● ○ ● ● ○ ○")
+
+  // The next job starts with every row bright, too.
+  player.press(each("a", "x"))
+  expect player.panel(0, 0)[1].contains("A ● ○ ● ● ○ ○")
+}
+
+test "dimming the only row that moves doesn't make a repeat" {
+  var player = playing([working(40)])
+  player.press("af")
+  player.wait(5s)
+  expect player.screen().contains("no repeat yet") and not player.panel(0, 0)[1].contains("=")
+}
+
+test "every pattern of a row looks different, dimmed or not" {
+  keys = each("", "a")
+  var pictures = Set<Text>()
+  for counter in 1..=63 {
+    var player = playing([working(counter)])
+    player.press(keys)
+    pictures.add(player.panel(0, 0)[1])
+  }
+
+  expect pictures.size == 63
+}
