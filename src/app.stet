@@ -1,6 +1,8 @@
 // The state of the interface. This module knows nothing about how it's drawn.
 import ./dealer
+import ./job { Job }
 import ./night { Night, Place, cabinet_count }
+import ./report { Report }
 
 pub type NightNumber = Int where it >= 1
 
@@ -11,15 +13,31 @@ pub table Speed | minute: Duration {
   fast          | 125ms
 }
 
+// A night that's picked at random has a number that's short enough to remember.
+pub fn random_night() -> NightNumber { 1 + Random.below(99_999) }
+
+pub type Screen = room | morning(Report)
+
 pub data App {
   number: NightNumber,
+  dealt: List<Job>,
   night: Night,
+  screen: Screen = :room,
+  report_scroll: Size = 0,
   selected: Place = 0,
   speed: Speed = :steady,
   is_paused: Bool = false,
 }
 
-pub fn App.new(number: NightNumber) -> App { App { number, night: Night.new(dealer.deal(number)) } }
+pub fn App.new(number: NightNumber) -> App {
+  dealt = dealer.deal(number)
+  App { number, night: Night.new(dealt), dealt }
+}
+
+pub fn App.pass_minute(edit self) {
+  @night.advance()
+  if @night.is_over() { @screen = :morning(Report.new(@night, @dealt)) }
+}
 
 // Going off one end of the room comes back at the other.
 pub fn App.move_selection(edit self, places: Int) {

@@ -6,7 +6,7 @@ import io
 import screen_io { ScreenIo }
 import terminal
 import extra/term_ui as ui
-import ./app { App, NightNumber }
+import ./app { App, NightNumber, random_night }
 import ./view
 
 // Watch six cabinets of blinking lamps, and cancel the jobs that will never finish.
@@ -15,9 +15,6 @@ data Options {
 }
 
 Options is cli.Cli { night as "--night N" }
-
-// A night that's picked at random has a number that's short enough to remember.
-const random_nights = 99_999
 
 // How long the program has to finish after a signal such as SIGTERM.
 const time_to_stop = 5s
@@ -38,7 +35,7 @@ fn run_on_screen(edit app: App) -> ui.Ending {
 
 fn main() -> u8 {
   options = cli.read<Options>("will-it-ever-finish") catch e { return cli.report(e) }
-  var app = App.new(options.night else (1 + Random.below(random_nights)))
+  var app = App.new(options.night else random_night())
   ending = run_on_screen(edit app) catch e {
     return io.report(1, "will-it-ever-finish: can't use the terminal: {e}")
   }

@@ -1,8 +1,10 @@
 // Which screen is shown, and what each key does there.
 import extra/term_ui as ui
-import extra/tui { Frame }
-import ./app { App }
+import extra/tui { Frame, Key }
+import ./app { App, random_night }
+import ./morning
 import ./paint
+import ./report { Report }
 import ./room
 
 // This runs again after every key or timer, so the state only changes inside a handler.
@@ -10,7 +12,10 @@ pub fn show(edit app: App) {
   ui.with_size((columns, rows) => {
     // The lamps are a job's entire state, so the night waits unless all of them can be seen.
     if columns < paint.columns or rows < paint.rows { return ask_for_space() }
-    show_room(edit app)
+    match app.screen {
+      :room => show_room(edit app)
+      :morning(summary) => show_morning(edit app, summary)
+    }
   })
 }
 
@@ -33,19 +38,16 @@ fn centered(draw: fn(edit Frame)) {
 }
 
 fn show_room(edit app: App) {
+  centered((edit frame) => room.draw(edit frame, app))
   if ui.is_pressed(:char('q')) { ui.quit() }
-  if not app.night.is_over() {
-    selection_keys(edit app)
-    if ui.is_pressed(:char('f')) { app.night.freeze(app.selected) }
-    if ui.is_pressed(:char('x')) { app.night.cancel(app.selected) }
-    for row, letter in ['a', 'b', 'c', 'd', 'e'] {
-      if ui.is_pressed(:char(letter)) { app.night.toggle_dimming(app.selected, row) }
-    }
-
-    run_clock(edit app)
+  selection_keys(edit app)
+  if ui.is_pressed(:char('f')) { app.night.freeze(app.selected) }
+  if ui.is_pressed(:char('x')) { app.night.cancel(app.selected) }
+  for row, letter in ['a', 'b', 'c', 'd', 'e'] {
+    if ui.is_pressed(:char(letter)) { app.night.toggle_dimming(app.selected, row) }
   }
 
-  centered((edit frame) => room.draw(edit frame, app))
+  run_clock(edit app)
 }
 
 fn selection_keys(edit app: App) {
@@ -63,5 +65,19 @@ fn run_clock(edit app: App) {
   if ui.is_pressed(:char(' ')) { app.is_paused = not app.is_paused }
   if ui.is_pressed(:char('-')) { app.slow_down() }
   if ui.is_pressed(:char('+')) or ui.is_pressed(:char('=')) { app.speed_up() }
-  if not app.is_paused and ui.every("minute", app.speed.minute) { app.night.advance() }
+  if not app.is_paused and ui.every("minute", app.speed.minute) { app.pass_minute() }
+}
+
+fn show_morning(edit app: App, summary: Report) {
+  centered((edit frame) => morning.draw(edit frame, summary, app.number, app.report_scroll))
+  page = morning.list_rows
+  scrolling: [(Key, Int); 4] = [(:up, -1), (:down, 1), (:page_up, -page), (:page_down, page)]
+  for (key, lines) in scrolling {
+    if ui.is_pressed(key) {
+      app.report_scroll = (app.report_scroll + lines).clamp(0, morning.max_scroll(summary))
+    }
+  }
+
+  if ui.is_pressed(:char('n')) { app = App { ..App.new(random_night()), speed: app.speed } }
+  if ui.is_pressed(:char('q')) { ui.quit() }
 }

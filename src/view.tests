@@ -7,12 +7,14 @@ const up = "\x1b[A"
 const down = "\x1b[B"
 const right = "\x1b[C"
 const left = "\x1b[D"
+const page_up = "\x1b[5~"
+const page_down = "\x1b[6~"
 
 type Player { app: App, session: ui.Session }
 
 fn playing(take jobs: List<Job>) -> Player {
   var player = Player {
-    app: App { number: 1, night: Night.new(jobs) },
+    app: App { number: 1, night: Night.new(jobs), dealt: jobs },
     session: ui.Session.new((80, 24)),
   }
 
@@ -34,6 +36,12 @@ fn Player.wait(edit self, time: Duration) {
     @session.advance(125ms)
     _ = @screen()
   }
+}
+
+// Skips the drawing until the night's last minute, to save time.
+fn Player.wait_for_morning(edit self) {
+  while @app.night.minute < 479 { @app.pass_minute() }
+  @wait(1s)
 }
 
 // Returns the characters of a panel, which is counted from the top left.
@@ -166,4 +174,61 @@ test "every pattern of a row looks different, dimmed or not" {
   }
 
   expect pictures.size == 63
+}
+
+test "the morning report scores the night, and shows how close each canceled job was" {
+  var player = playing([looping(19), working(60), working(40), working(25), looping(29)])
+  player.wait(15s)
+  player.press("1x2x")
+  player.wait(4500ms)
+  player.press("3x")
+  player.wait_for_morning()
+  expect player.screen().lines()[..18].map(line => line.trim()).join("\n") == """
+    MORNING REPORT  night 1
+
+    Minutes of completed work      25  ━━━━━━━━──────────────────────────────────
+    If you had canceled nothing   125  ━━━━━━━━━━━━━━━━━━━━━━━━━━━━━━━━━━━━━━━━━━
+    If you had seen every fate    125  ━━━━━━━━━━━━━━━━━━━━━━━━━━━━━━━━━━━━━━━━━━
+
+    Your rating: Worse than an empty chair
+
+    Canceled, closest first: 3 jobs
+    22:39  3 PAYROLL  ran  39 min  ━━━━━━━━━━━━━━━━━━━─  1 min from finishing
+    22:30  2 PAYROLL  ran  30 min  ━━━━━━━━━━──────────  30 min from finishing
+    22:30  1 CIPHER   ran  30 min  would never finish: a loop of 20 min
+
+    Still running at dawn: 1 job
+    06:00  5 CIPHER   ran 480 min  would never finish: a loop of 30 min
+
+    Finished: 1 job
+    22:25  4 PAYROLL  ran  25 min  ━━━━━━━━━━━━━━━━━━━━  earned 25
+    """
+}
+
+test "every canceled job can be scrolled to, even if the whole queue was canceled" {
+  var player = playing(List.filled_by(60, i => working(i + 1)))
+  player.press("1" + "x".repeat(60) + "2x3x4x5x6x")
+  player.wait_for_morning()
+  first_page = player.screen()
+  var seen = copy first_page
+  for _ in 0..5 {
+    player.press(page_down)
+    seen.add(player.screen())
+  }
+
+  for minutes in 1..=60 { expect seen.contains(" {minutes} min from finishing") }
+  expect first_page.contains("↓ 51 more") and player.screen().contains("Finished: 0 jobs")
+  player.press(page_up.repeat(4) + down + up + up)
+  expect player.screen() == first_page
+}
+
+test "after dawn the room's keys do nothing, and n starts another night" {
+  var player = playing([looping(9)])
+  player.wait_for_morning()
+  report_page = player.screen()
+  player.press("xfa 2+")
+  player.wait(1s)
+  expect player.screen() == report_page
+  player.press("n")
+  expect player.screen().contains("22:00") and player.screen().contains("90 waiting")
 }
