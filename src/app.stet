@@ -16,13 +16,14 @@ pub table Speed | minute: Duration {
 // A night that's picked at random has a number that's short enough to remember.
 pub fn random_night() -> NightNumber { 1 + Random.below(99_999) }
 
-pub type Screen = room | morning(Report)
+// The night only passes in the room.
+pub type Screen = briefing | room | confirming_quit | morning(Report)
 
 pub data App {
   number: NightNumber,
   dealt: List<Job>,
   night: Night,
-  screen: Screen = :room,
+  screen: Screen = :briefing,
   report_scroll: Size = 0,
   selected: Place = 0,
   speed: Speed = :steady,

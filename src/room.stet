@@ -27,14 +27,31 @@ pub fn draw(edit frame: Frame, app: App) {
   }
 
   if app.night.log.last() is some(entry) { frame.put(1, 20, log_line(entry), muted) }
+  if app.screen is :confirming_quit {
+    draw_quit_question(edit frame)
+  } else {
+    draw_keys(edit frame)
+  }
+}
 
+fn draw_quit_question(edit frame: Frame) {
+  frame.put(1, 22, "Go home before morning? There will be no report.", amber)
+  paint.key_help(edit frame, 23, [("y", "quit"), ("n", "stay")])
+}
+
+fn draw_keys(edit frame: Frame) {
   paint.key_help(edit frame, 22, [
     ("1-6 or arrows", "choose"),
     ("f", "freeze a copy"),
     ("a-e", "dim a row"),
     ("x", "cancel job"),
   ])
-  paint.key_help(edit frame, 23, [("space", "pause"), ("- +", "speed"), ("q", "quit")])
+  paint.key_help(edit frame, 23, [
+    ("space", "pause"),
+    ("- +", "speed"),
+    ("?", "help"),
+    ("q", "quit"),
+  ])
 }
 
 fn put_panel(edit frame: Frame, across: Size, down: Size, panel: Frame) {

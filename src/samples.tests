@@ -21,3 +21,13 @@ pub fn looping(last: Counter) -> Job {
 
   Job.from_trial(:cipher, program, [63, 0, 0, 0, 0], 65) else panic("it didn't repeat")
 }
+
+// A job that counts from 0 to `last`, and finishes only if that lights the whole row.
+pub fn counting_to(last: Counter) -> Job {
+  program = Program {
+    instructions: [Instruction { row: 0, operation: :count_to(last) }],
+    goal: :full(0),
+  }
+
+  Job.from_trial(:backup, program, [0; 5], 64) else panic("it outlasted its trial")
+}

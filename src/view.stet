@@ -2,6 +2,7 @@
 import extra/term_ui as ui
 import extra/tui { Frame, Key }
 import ./app { App, random_night }
+import ./briefing
 import ./morning
 import ./paint
 import ./report { Report }
@@ -13,7 +14,9 @@ pub fn show(edit app: App) {
     // The lamps are a job's entire state, so the night waits unless all of them can be seen.
     if columns < paint.columns or rows < paint.rows { return ask_for_space() }
     match app.screen {
+      :briefing => show_briefing(edit app)
       :room => show_room(edit app)
+      :confirming_quit => show_quit_question(edit app)
       :morning(summary) => show_morning(edit app, summary)
     }
   })
@@ -37,9 +40,28 @@ fn centered(draw: fn(edit Frame)) {
   })
 }
 
+fn show_briefing(edit app: App) {
+  centered((edit frame) => briefing.draw(edit frame, app.number))
+  if ui.is_pressed(:char(' ')) or ui.is_pressed(:enter) or ui.is_pressed(:escape) {
+    app.screen = :room
+  }
+
+  if ui.is_pressed(:char('q')) {
+    if app.night.minute == 0 { ui.quit() } else { app.screen = :confirming_quit }
+  }
+}
+
+// q is next to the keys that are pressed all night, so one slip mustn't end the game.
+fn show_quit_question(edit app: App) {
+  centered((edit frame) => room.draw(edit frame, app))
+  if ui.is_pressed(:char('y')) { ui.quit() }
+  if ui.is_pressed(:char('n')) or ui.is_pressed(:escape) { app.screen = :room }
+}
+
 fn show_room(edit app: App) {
   centered((edit frame) => room.draw(edit frame, app))
-  if ui.is_pressed(:char('q')) { ui.quit() }
+  if ui.is_pressed(:char('q')) { app.screen = :confirming_quit }
+  if ui.is_pressed(:char('?')) { app.screen = :briefing }
   selection_keys(edit app)
   if ui.is_pressed(:char('f')) { app.night.freeze(app.selected) }
   if ui.is_pressed(:char('x')) { app.night.cancel(app.selected) }
@@ -78,6 +100,9 @@ fn show_morning(edit app: App, summary: Report) {
     }
   }
 
-  if ui.is_pressed(:char('n')) { app = App { ..App.new(random_night()), speed: app.speed } }
+  if ui.is_pressed(:char('n')) {
+    app = App { ..App.new(random_night()), screen: :room, speed: app.speed }
+  }
+
   if ui.is_pressed(:char('q')) { ui.quit() }
 }

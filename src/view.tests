@@ -1,7 +1,7 @@
 // A Session runs the view with no terminal.
 import ./job { Job }
 import ./night { Night }
-import ./samples { looping, working }
+import ./samples { counting_to, looping, working }
 
 const up = "\x1b[A"
 const down = "\x1b[B"
@@ -14,7 +14,7 @@ type Player { app: App, session: ui.Session }
 
 fn playing(take jobs: List<Job>) -> Player {
   var player = Player {
-    app: App { number: 1, night: Night.new(jobs), dealt: jobs },
+    app: App { number: 1, night: Night.new(jobs), dealt: jobs, screen: :room },
     session: ui.Session.new((80, 24)),
   }
 
@@ -231,4 +231,45 @@ test "after dawn the room's keys do nothing, and n starts another night" {
   expect player.screen() == report_page
   player.press("n")
   expect player.screen().contains("22:00") and player.screen().contains("90 waiting")
+}
+
+test "the night waits behind the briefing, which opens the game and comes back with ?" {
+  var player = Player { app: App.new(7), session: ui.Session.new((80, 24)) }
+  player.wait(2s)
+  expect player.screen().contains("night 7") and player.screen().contains("if you let them.")
+  player.press(each(" ", "\r", "\x1b"))
+  player.wait(1s)
+  player.press("?x")
+  player.wait(2s)
+  expect player.screen().contains("entire state")
+  expect player.app.night.minute == 2 and player.app.night.log.is_empty()
+}
+
+test "quitting in the middle of the night asks first, and the night waits for the answer" {
+  var player = playing([working(40)])
+  player.wait(1s)
+  player.press(each("q", "?q", "qq"))
+  player.wait(2s)
+  expect player.screen().contains("Go home") and player.screen().contains("ran 2 min")
+  player.press("n")
+  expect not player.session.has_quit() and not player.screen().contains("Go home")
+  player.press("qy")
+  expect player.session.has_quit()
+}
+
+test "whatever keys are pressed, the room looks the same until the lamps differ" (keys: List<u8>) {
+  // Both jobs count up from the same lamps towards the same goal, but the second starts again
+  // at 50.
+  jobs = [counting_to(63), counting_to(50)]
+  expect jobs[0].fate is :finishes(_) and jobs[1].fate is :loops(_, _)
+
+  var players = jobs.map(job => playing(List.filled(8, job)))
+  for key in keys.first_items(40) {
+    for edit player in players {
+      player.press(["1", "2", right, down, "f", "x", "a", "e", " ", "-", "?", "q", "n"][key % 13])
+      player.wait(250ms)
+    }
+
+    expect players[0].screen() == players[1].screen()
+  }
 }
