@@ -1,4 +1,5 @@
 import ./job { Run }
+import ./machine { Lamps }
 
 test "a night's number decides its jobs" { expect deal(7) == deal(7) and deal(7) != deal(8) }
 
@@ -23,5 +24,29 @@ test "a dealt job finishes in 30 to 180 minutes, or is still running after a who
       :finishes(length) => expect run.age == length and 30 <= length <= 180
       :loops(_, period) => expect run.age == 480 and 18 <= period <= 72
     }
+  }
+}
+
+// Returns every pattern that a job shows in a night.
+fn patterns_of(job: Job) -> List<Lamps> {
+  var run = Run.new(job), patterns: List<Lamps> = [job.start]
+  while run.age < 480 and not run.has_finished() {
+    run.step()
+    patterns.push(run.lamps)
+  }
+
+  patterns
+}
+
+test "the signs that the advice gives for payrolls and ledgers mark exactly the loops" {
+  for job in deal(each(1, 2, 3)) {
+    suspect_lamps = match (job.kind, job.program.goal) {
+      (:payroll, :dark(row)) => patterns_of(job).map(lamps => Int(lamps[row]))
+      (:ledger, :same(a, b)) => patterns_of(job).map(lamps => Int(lamps[a] ^ lamps[b]))
+      else => continue
+    }
+
+    has_sign = [1, 2, 4, 8, 16, 32].any(lamp => suspect_lamps.all(row => (row & lamp) != 0))
+    expect has_sign == (job.fate is :loops(_, _))
   }
 }

@@ -5,11 +5,11 @@ import ./machine { Condition, Counter, Goal, Instruction, Lamps, Operation, Prog
 
 // `advice` is what an old hand would say to watch for.
 pub table Kind | title: Str | advice: Str {
-  payroll      | "PAYROLL"  | "It counts down, and may overshoot. Beware a lamp that never goes out."
+  payroll      | "PAYROLL"  | "Its row counts down, and may overshoot. Beware a lamp that stays lit."
   ledger       | "LEDGER"   | "One row chases another. Beware a column where the two never agree."
-  backup       | "BACKUP"   | "It climbs and slips back. Does it ever climb higher than it did before?"
+  backup       | "BACKUP"   | "It climbs and slips back. Does it ever get higher than before?"
   seating      | "SEATING"  | "It fills one seat at a time. Has it been too long since the last one?"
-  mailing      | "MAILING"  | "Each setback shifts one slow row. All is well if that row is losing lamps."
+  mailing      | "MAILING"  | "Each setback shifts a slow row. All is well if that row loses lamps."
   cipher       | "CIPHER"   | "Nobody can read these by eye. Save your frozen copy for them."
 }
 

@@ -23,7 +23,9 @@ pub fn draw(edit frame: Frame, app: App) {
   put_panel(edit frame, cabinets_across, 1, queue_panel(app.night))
 
   if app.night.cabinets[app.selected] is some(cabinet) {
-    frame.put(1, 19, cabinet.run.job.kind.advice, plain)
+    kind = cabinet.run.job.kind
+    frame.put(1, 19, "{kind.title}: ", bright)
+    frame.append(kind.advice, plain)
   }
 
   if app.night.log.last() is some(entry) { frame.put(1, 20, log_line(entry), muted) }

@@ -1,5 +1,7 @@
 // A Session runs the view with no terminal.
+import ./dealer
 import ./job { Job }
+import ./kinds { Kind }
 import ./night { Night }
 import ./samples { counting_to, looping, working }
 
@@ -272,4 +274,11 @@ test "whatever keys are pressed, the room looks the same until the lamps differ"
 
     expect players[0].screen() == players[1].screen()
   }
+}
+
+test "the advice on the chosen job is named, and fits on the screen" {
+  kind = each(Kind.all)
+  var player = playing([working(40)] + dealer.deal(1).filter(job => job.kind == kind))
+  player.press("2")
+  expect player.screen().lines()[19].trim() == "{kind.title}: {kind.advice}"
 }
