@@ -47,18 +47,30 @@ spec fn pay_due(cabinet: Cabinet?) -> Int {
   if run.job.fate is :finishes(length) and run.age + 1 == length { length } else { 0 }
 }
 
+// Whether a job that was running is still in its cabinet, with its copy, and one step further on.
+spec fn has_run_on(before: Cabinet?, after: Cabinet?) -> Bool {
+  earlier = before else return true
+  if not earlier.is_running() { return true }
+  later = after else return false
+  later.run.job == earlier.run.job
+    and later.run.age == earlier.run.age + 1
+    and later.frozen == earlier.frozen
+}
+
 // Lets a minute pass.
 pub fn Night.advance(edit self) {
   require not @is_over()
 
   claim @minute == old @minute + 1
   claim @score == old @score + (old @cabinets).sum(cabinet => pay_due(cabinet))
+  claim every place: Place { has_run_on((old @cabinets)[place], @cabinets[place]) }
   claim @log.starts_with(old @log)
 
   @minute += 1
   for place in 0..cabinet_count {
     invariant @score == old @score + (old @cabinets)[..place].sum(cabinet => pay_due(cabinet))
     invariant every later in place..cabinet_count { @cabinets[later] == (old @cabinets)[later] }
+    invariant every done in 0..place { has_run_on((old @cabinets)[done], @cabinets[done]) }
     invariant @log.starts_with(old @log)
 
     @advance_cabinet(place)
@@ -68,6 +80,7 @@ pub fn Night.advance(edit self) {
 fn Night.advance_cabinet(edit self, place: Place) {
   claim @minute == old @minute and @log.starts_with(old @log)
   claim @score == old @score + pay_due(old @cabinets[place])
+  claim has_run_on(old @cabinets[place], @cabinets[place])
   claim every other: Place { other == place or @cabinets[other] == (old @cabinets)[other] }
 
   edit cabinet = @cabinets[place] else return

@@ -13,7 +13,11 @@ pub fn closeness(run: Run) -> Closeness {
       and is_unfinished_before(run.job.program, run.job.start, run.age + minutes)
   }
 
-  claim if result is :endless(_) { never_finishes(run.job.program, run.job.start) }
+  claim if result is :endless(period) {
+    never_finishes(run.job.program, run.job.start)
+      and run.job.fate is :loops(_, actual)
+      and period == actual
+  }
 
   match run.job.fate {
     :finishes(length) => :short_by(length - run.age)
