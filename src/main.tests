@@ -36,3 +36,19 @@ test "it says so if there's no terminal" {
   Terminal.attached = false
   expect main() == 1 and Log.lines.any(line => line.contains("can't use the terminal"))
 }
+
+test "a night that's left alone takes four minutes, and ends in the report" {
+  run_as_written()
+  Env.arguments = ["--night", "1"]
+  Stdin.after(1s, " ")
+  Stdin.after(242s, "q")
+
+  // In the room, q would only ask a question.
+  expect main() == 0
+  expect Stdout.out.contains("night 1") and Stdout.out.contains("Asleep at the console")
+}
+
+test "a night's number has to be a positive number" {
+  Env.arguments = ["--night", each("0", "-3", "soon", "9223372036854775808")]
+  expect main() == 2 and Terminal.mode is :normal
+}

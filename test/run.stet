@@ -1,9 +1,6 @@
 // Types into the built program, PROGRAM, on a terminal of its own, and checks what it draws.
-//
-// Keep this to starting, a key or two and quitting. Test whole screens with a ui.Session.
 import exec
 import net
-import settings
 import tasks
 import extra/tui
 
@@ -16,7 +13,7 @@ fn wait_for(terminal: net.Conn, edit screen: tui.Pane, text: Str) {
 }
 
 fn main() {
-  program = settings.program("PROGRAM") else panic("PROGRAM isn't set")
+  program = Env.get("PROGRAM") else panic("PROGRAM isn't set")
   options = exec.Start {
     input: :terminal,
     output: :terminal,
@@ -25,15 +22,20 @@ fn main() {
     input_permit: exec.any_input(),
   }
 
-  // To pass arguments, write "{program} ARG" in place of `program`.
-  :started(child) = exec.start(program, options) else panic("it didn't start")
+  :started(child) = exec.start("{program} --night 1", options) else panic("it didn't start")
   terminal = Exec.stream(child, :input) else panic("it has no terminal")
   var screen = tui.Pane.new(80, 24, 0)
   wait_for(terminal, edit screen, "entire state")
-  terminal.add(" ".bytes)
-  wait_for(terminal, edit screen, "90 waiting")
+
+  // On night 1, cabinet 6 starts with a loop of 24 minutes.
+  terminal.add(" +6f".bytes)
+  wait_for(terminal, edit screen, "REPEATS FOREVER")
   terminal.add("x".bytes)
-  wait_for(terminal, edit screen, "was canceled")
+  wait_for(terminal, edit screen, "PAYROLL in cabinet 6 was canceled")
+
+  // Cancel the whole queue, and try once more on the empty cabinet.
+  terminal.add("x".repeat(91).bytes)
+  wait_for(terminal, edit screen, "run out.")
   terminal.add("qy".bytes)
 
   // Read to the end, since it can't end while the terminal's buffer is full.
