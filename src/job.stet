@@ -36,7 +36,11 @@ pub fn Job.from_trial(kind: Kind, program: Program, start: Lamps, max_minutes: S
   var seen = List<Lamps>(), lamps = start
   while seen.size < max_minutes {
     invariant lamps == lamps_after(program, start, seen.size)
+
+    // `seen` is the whole history, so finding the lamps in it is a true repeat.
     invariant every minute in 0..seen.size { seen[minute] == lamps_after(program, start, minute) }
+
+    // The goal hasn't been met yet, so the first time that it is gives the length.
     invariant is_unfinished_before(program, start, seen.size + 1)
 
     seen.push(lamps)

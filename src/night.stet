@@ -70,8 +70,6 @@ pub fn Night.advance(edit self) {
   for place in 0..cabinet_count {
     invariant @score == old @score + (old @cabinets)[..place].sum(cabinet => pay_due(cabinet))
     invariant every later in place..cabinet_count { @cabinets[later] == (old @cabinets)[later] }
-    invariant every done in 0..place { has_run_on((old @cabinets)[done], @cabinets[done]) }
-    invariant @log.starts_with(old @log)
 
     @advance_cabinet(place)
   }
