@@ -3,15 +3,16 @@
 A night operator's game for the terminal. Six cabinets each run a tiny job, and show its five counters as rows of lamps. Some jobs will finish, and the others are going round in long loops. Cancel the loops to make way for the queue, leave the working jobs alone, and read the report in the morning. A night takes four minutes.
 
 ```
-┏ 6 PAYROLL ━━━━━━━┓╭ COPY OF 6 ───────╮
-┃ A · · · · · • =  ┃│ A · · · · · • =  │
-┃ B · · • • · • =  ┃│ B · · • • · • =  │
-┃ C ○ ● ○ ● ○ ●    ┃│ C ○ ● ● ● ○ ●    │
-┃ D ● ● ● ○ ● ●    ┃│ D ● ● ● ● ● ○    │
-┃ E ○ ○ ● ○ ● ○    ┃│ E ● ● ○ ○ ● ○    │
-┃ until E is dark  ┃│ 9 min ago        │
-┃ ran 13 min  copy ┃│ no repeat yet    │
-┗━━━━━━━━━━━━━━━━━━┛╰──────────────────╯
+ WILL IT EVER FINISH  22:16 ──────────────────────── steady   Score 0
+╭ 1 LEDGER ────────╮╭ 2 BACKUP ────────╮┏ 3 MAILING ━━━━━━━┓╭ COPY OF 3 ───────╮
+│ A ○ ○ ○ ○ ○ ○    ││ A ○ ○ ○ ● ○ ○    │┃ A · • • • · · =  ┃│ A · • • • · · =  │
+│ B ● ● ● ● ● ●    ││ B ○ ○ ○ ● ● ●    │┃ B ○ ○ ○ ● ● ●    ┃│ B ○ ○ ● ○ ● ○    │
+│ C ○ ● ○ ○ ● ●    ││ C ○ ○ ○ ○ ○ ○    │┃ C ○ ○ ○ ○ ○ ● =  ┃│ C ○ ○ ○ ○ ○ ● =  │
+│ D ● ● ● ○ ○ ○    ││ D ○ ○ ○ ● ○ ○    │┃ D ○ ● ● ○ ● ○ =  ┃│ D ○ ● ● ○ ● ○ =  │
+│ E ○ ○ ● ○ ● ●    ││ E ● ● ● ○ ● ●    │┃ E · · • · • • =  ┃│ E · · • · • • =  │
+│ until B equals C ││ until C is full  │┃ until B is dark  ┃│ 12 min ago       │
+│ ran 16 min       ││ ran 16 min       │┃ ran 16 min  copy ┃│ no repeat yet    │
+╰──────────────────╯╰──────────────────╯┗━━━━━━━━━━━━━━━━━━┛╰──────────────────╯
 ```
 
 ## Playing
