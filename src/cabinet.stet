@@ -14,8 +14,10 @@ pub type Cabinet {
   // Whether the lamps have ever come back to a frozen copy. This outlasts the copy.
   pub readonly has_repeated: Bool = false,
   pub readonly is_dimmed: [Bool; row_count] = [false; row_count],
-  minutes_unloading: Size = 0,
+  pub readonly minutes_unloading: Size = 0,
 }
+  // The time on show is counted from the minute that the job finishes.
+  claim @run.has_finished() or @minutes_unloading == 0
   // The copy is a pattern that this job really showed.
   claim if @frozen is some(frozen) {
     frozen.age <= @run.age
@@ -43,6 +45,7 @@ pub fn Cabinet.advance(edit self) -> Bool {
   claim @run.job == old @run.job and @frozen == old @frozen
   claim @run.age == old @run.age + if (old self).is_running() { 1 } else { 0 }
   claim result == ((old self).is_running() and not @is_running())
+  claim @minutes_unloading == old @minutes_unloading + if (old self).is_running() { 0 } else { 1 }
 
   if not @is_running() {
     @minutes_unloading += 1

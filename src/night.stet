@@ -29,9 +29,19 @@ pub type Night {
 
 pub fn Night.new(take jobs: List<Job>) -> Night {
   claim result.minute == 0 and result.log.is_empty()
+  claim every place: Place { has_just_admitted(result.cabinets[place], jobs.get(place)) }
+  claim result.queue == without_first(jobs, cabinet_count)
 
   var night = Night { queue: jobs }
-  for place in 0..cabinet_count { night.admit(place) }
+  for place in 0..cabinet_count {
+    invariant night.queue == without_first(old jobs, place)
+    invariant every earlier in 0..place {
+      has_just_admitted(night.cabinets[earlier], (old jobs).get(earlier))
+    }
+
+    night.admit(place)
+  }
+
   night
 }
 
@@ -39,6 +49,29 @@ pub fn Night.is_over(self) -> Bool { @minute == night_minutes }
 
 pub fn Night.is_running(self, place: Place) -> Bool {
   @cabinets[place] is some(cabinet) and cabinet.is_running()
+}
+
+// What's left of a queue once it has been asked for this many jobs.
+spec fn without_first(queue: [Job], count: Int) -> [Job] { queue[count.clamp(0, queue.size)..] }
+
+// Whether the cabinet has this job at its start, with nothing left over from the one before. If
+// there's no job, it has to be empty.
+spec fn has_just_admitted(occupant: Cabinet?, job: Job?) -> Bool {
+  cabinet = occupant else return job is none
+  job == cabinet.run.job
+    and cabinet.run.age == 0
+    and cabinet.frozen is none
+    and not cabinet.has_repeated
+    and every row: Row { not cabinet.is_dimmed[row] }
+}
+
+// Whether the next minute is a finished job's third on show, which is when it leaves.
+spec fn is_leaving(occupant: Cabinet?) -> Bool {
+  occupant is some(cabinet) and not cabinet.is_running() and cabinet.minutes_unloading + 1 >= 3
+}
+
+spec fn leaving_count(cabinets: [Cabinet?]) -> Int {
+  cabinets.count(cabinet => is_leaving(cabinet))
 }
 
 // What a cabinet has to earn in the next minute: its job's length, if that's the job's last minute.
@@ -66,10 +99,22 @@ pub fn Night.advance(edit self) {
   claim every place: Place { has_run_on((old @cabinets)[place], @cabinets[place]) }
   claim @log.starts_with(old @log)
 
+  // The jobs that follow finished ones come from the front of the queue, lowest cabinet first, and
+  // nothing else leaves the queue.
+  claim @queue == without_first(old @queue, leaving_count(old @cabinets))
+  claim every place: Place {
+    if is_leaving((old @cabinets)[place]) {
+      has_just_admitted(@cabinets[place], (old @queue).get(leaving_count((old @cabinets)[..place])))
+    } else {
+      @cabinets[place]?.run.job == (old @cabinets)[place]?.run.job
+    }
+  }
+
   @minute += 1
   for place in 0..cabinet_count {
     invariant @score == old @score + (old @cabinets)[..place].sum(cabinet => pay_due(cabinet))
     invariant every later in place..cabinet_count { @cabinets[later] == (old @cabinets)[later] }
+    invariant @queue == without_first(old @queue, leaving_count((old @cabinets)[..place]))
 
     @advance_cabinet(place)
   }
@@ -79,6 +124,13 @@ fn Night.advance_cabinet(edit self, place: Place) {
   claim @minute == old @minute and @log.starts_with(old @log)
   claim @score == old @score + pay_due(old @cabinets[place])
   claim has_run_on(old @cabinets[place], @cabinets[place])
+  claim if is_leaving(old @cabinets[place]) {
+    has_just_admitted(@cabinets[place], (old @queue).first())
+      and @queue == without_first(old @queue, 1)
+  } else {
+    @cabinets[place]?.run.job == (old @cabinets)[place]?.run.job and @queue == old @queue
+  }
+
   claim every other: Place { other == place or @cabinets[other] == (old @cabinets)[other] }
 
   edit cabinet = @cabinets[place] else return
@@ -94,10 +146,11 @@ fn Night.advance_cabinet(edit self, place: Place) {
 pub fn Night.cancel(edit self, place: Place) {
   require not @is_over()
 
-  claim @score == old @score
+  claim @score == old @score and @minute == old @minute
   claim if (old @cabinets)[place] is some(before) and before.is_running() {
     @log == old @log + [Entry { minute: @minute, place, run: before.run, ending: :canceled }]
-      and @cabinets[place]?.run.job == (old @queue).first()
+      and has_just_admitted(@cabinets[place], (old @queue).first())
+      and @queue == without_first(old @queue, 1)
   } else {
     self == old self
   }

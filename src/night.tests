@@ -30,6 +30,14 @@ test "jobs that finish in the same minute are all paid" {
   expect night.score == 60
 }
 
+test "cabinets that fall free together take jobs from the front, until the queue runs out" {
+  (short, long) = (working(10), working(60))
+  var night = Night.new([long, short, long, short, short, long, working(21), working(22)])
+  night.wait(13)
+  expect night.job_at(1) == working(21) and night.job_at(3) == working(22)
+  expect night.job_at(4) is none and night.queue.is_empty()
+}
+
 test "a job that's canceled a minute short earns nothing, and the next comes in at once" {
   var night = Night.new(List.filled(6, working(10)) + [looping(9)])
   night.wait(9)
