@@ -26,8 +26,24 @@ pub type Night {
   claim every entry in @log { (entry.ending is :finished) == entry.run.has_finished() }
   // The score is the running time of the jobs that finished, and of no others.
   claim @score == @log.sum(entry => if entry.ending is :finished { entry.run.age } else { 0 })
+  // No job is lost or run twice.
+  claim every method {
+    every job: Job { times_held(self, job) == times_held(old self, job) }
+  }
+
+// How often a job is waiting, running or in the log. That's once, unless it was dealt twice.
+spec fn times_held(night: Night, job: Job) -> Int {
+  night.queue.count(waiting => waiting == job)
+    + night.cabinets.count(occupant => is_running_job(occupant, job))
+    + night.log.count(entry => entry.run.job == job)
+}
+
+spec fn is_running_job(occupant: Cabinet?, job: Job) -> Bool {
+  occupant is some(cabinet) and cabinet.is_running() and cabinet.run.job == job
+}
 
 pub fn Night.new(take jobs: List<Job>) -> Night {
+  claim every job: Job { times_held(result, job) == jobs.count(dealt => dealt == job) }
   claim result.minute == 0 and result.log.is_empty()
   claim every place: Place { has_just_admitted(result.cabinets[place], jobs.get(place)) }
   claim result.queue == without_first(jobs, cabinet_count)
@@ -39,7 +55,7 @@ pub fn Night.new(take jobs: List<Job>) -> Night {
       has_just_admitted(night.cabinets[earlier], (old jobs).get(earlier))
     }
 
-    night.admit(place)
+    night.cabinets[place] = admit_next(edit night.queue)
   }
 
   night
@@ -138,7 +154,7 @@ fn Night.advance_cabinet(edit self, place: Place) {
     @score += cabinet.run.age
     @log.push(Entry { minute: @minute, place, run: cabinet.run, ending: :finished })
   } else if cabinet.is_unloaded() {
-    @admit(place)
+    @cabinets[place] = admit_next(edit @queue)
   }
 }
 
@@ -160,7 +176,7 @@ pub fn Night.cancel(edit self, place: Place) {
   cabinet = @cabinets[place] else return
   if not cabinet.is_running() { return }
   @log.push(Entry { minute: @minute, place, run: cabinet.run, ending: :canceled })
-  @admit(place)
+  @cabinets[place] = admit_next(edit @queue)
 }
 
 // Freezes a copy of a running job's lamps. There's only one copy, so any other is given up.
@@ -191,8 +207,8 @@ spec fn has_same_work(night: Night, other: Night) -> Bool {
     and every place: Place { night.cabinets[place]?.run == other.cabinets[place]?.run }
 }
 
-fn Night.admit(edit self, place: Place) {
-  @cabinets[place] = if @queue.is_empty() { none } else { Cabinet.new(@queue.remove(0)) }
+fn admit_next(edit queue: List<Job>) -> Cabinet? {
+  if queue.is_empty() { none } else { Cabinet.new(queue.remove(0)) }
 }
 
 // The night starts at ten in the evening.
