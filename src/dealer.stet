@@ -13,24 +13,64 @@ const min_period = 18
 const max_period = 72
 const max_lead_in = 60
 
+// What the player is told to expect. The numbers are written out here, so that a change to one of
+// the limits above can't change the promise too.
+spec fn is_as_promised(fate: Fate) -> Bool {
+  match fate {
+    :finishes(length) => 30 <= length <= 180
+    :loops(lead_in, period) => lead_in <= 60 and 18 <= period <= 72
+  }
+}
+
+spec fn is_mixed_hand(hand: [Job]) -> Bool {
+  hand.size == 6
+    and 2 <= hand.count(job => job.fate is :loops(_, _)) <= 4
+    and every kind: Kind { hand.count(job => job.kind == kind) == 1 }
+}
+
 // The same number always gives the same jobs.
 pub fn deal(night_number: Int) -> List<Job> {
+  claim result.size == 96
+  claim every job in result { is_as_promised(job.fate) }
+  claim every hand in 0..16 { is_mixed_hand(result[6 * hand..6 * hand + 6]) }
+
   var rng = random.new(night_number), jobs = List<Job>()
-  for _ in 0..hands_in_a_night { jobs.append(deal_hand(edit rng)) }
+  for dealt in 0..hands_in_a_night {
+    invariant jobs.size == 6 * dealt
+    invariant every hand in 0..dealt { is_mixed_hand(jobs[6 * hand..6 * hand + 6]) }
+
+    jobs.append(deal_hand(edit rng))
+  }
+
   jobs
 }
 
 // The number of loops varies, so that the last job's fate can't be told by counting the others.
 fn deal_hand(edit rng: Rng) -> List<Job> {
+  claim is_mixed_hand(result)
+  claim every job in result { is_as_promised(job.fate) }
+
   var kinds = copy Kind.all[..], hand = List<Job>()
   rng.shuffle(edit kinds)
   loop_count = rng.between(2, 4)
-  for place, kind in kinds { hand.push(deal_job(kind, place < loop_count, edit rng)) }
+  for place, kind in kinds {
+    invariant hand.size == place
+    invariant hand.count(job => job.fate is :loops(_, _)) == min(place, loop_count)
+    invariant every wanted: Kind {
+      hand.count(job => job.kind == wanted) == kinds[..place].count_of(wanted)
+    }
+
+    hand.push(deal_job(kind, place < loop_count, edit rng))
+  }
+
   rng.shuffle(edit hand)
   hand
 }
 
 fn deal_job(kind: Kind, should_loop: Bool, edit rng: Rng) -> Job {
+  claim result.kind == kind and (result.fate is :loops(_, _)) == should_loop
+  claim is_as_promised(result.fate)
+
   loop {
     draft = kind.draft(edit rng)
     job = Job.from_trial(kind, draft.program, draft.start, max_length) else continue

@@ -1,3 +1,4 @@
+import ./cabinet { Cabinet }
 import ./job { Run }
 import ./machine { Lamps }
 
@@ -14,6 +15,29 @@ test "a job's name doesn't give its fate away" {
   kind = each(Kind.all)
   jobs = deal(1).filter(job => job.kind == kind)
   expect jobs.any(job => job.fate is :loops(_, _)) and jobs.any(job => job.fate is :finishes(_))
+}
+
+test "a job's place in its hand doesn't give its fate away, and nor does counting the others" {
+  hands =
+    (deal(1) + deal(2) + deal(3)).chunks(6).map(hand => hand.map(job => job.fate is :loops(_, _)))
+  for place in 0..6 {
+    // About half of the 48 should loop.
+    expect 12 <= hands.count(loops => loops[place]) <= 36
+  }
+
+  expect Set.of(hands.map(loops => loops.count(is_loop => is_loop))) == Set.of([2, 3, 4])
+}
+
+test "a copy that's frozen after a job's first hour catches any loop, in 18 to 72 minutes" {
+  for job in deal(each(1, 2, 3)).filter(dealt => dealt.fate is :loops(_, _)) {
+    var cabinet = Cabinet.new(job)
+    for _ in 0..60 { _ = cabinet.advance() }
+    cabinet.freeze()
+    for _ in 0..17 { _ = cabinet.advance() }
+    expect not cabinet.has_repeated
+    for _ in 17..72 { _ = cabinet.advance() }
+    expect cabinet.has_repeated
+  }
 }
 
 test "a dealt job finishes in 30 to 180 minutes, or is still running after a whole night" {

@@ -2,7 +2,8 @@
 // finishes or repeats.
 import ./kinds { Kind }
 import ./machine {
-  Lamps, Program, is_done_after, is_unfinished_before, lamps_after, never_finishes,
+  Lamps, Program, has_no_repeat_before, is_done_after, is_unfinished_before, lamps_after,
+  never_finishes,
 }
 
 // Times are in minutes, and a job takes one step each minute.
@@ -26,11 +27,19 @@ pub type Job {
       and never_finishes(@program, @start)
       and lamps_after(@program, @start, lead_in) == lamps_after(@program, @start, lead_in + period)
   }
+  // No pattern comes back before then, so the loop is no shorter and begins no sooner.
+  claim if @fate is :loops(lead_in, period) {
+    has_no_repeat_before(@program, @start, lead_in + period)
+  }
 
 // Runs the program to establish its fate. Returns none if it has nothing to do, or if it has
 // neither finished nor repeated after `max_minutes`.
 pub fn Job.from_trial(kind: Kind, program: Program, start: Lamps, max_minutes: Size) -> Job? {
-  claim if result is some(job) { job.program == program and job.start == start }
+  claim if result is some(job) {
+    job.kind == kind and job.program == program and job.start == start
+  }
+
+  claim if result?.fate is some(:finishes(length)) { length <= max_minutes }
 
   if program.goal.is_met(start) { return none }
   var seen = List<Lamps>(), lamps = start
@@ -39,6 +48,9 @@ pub fn Job.from_trial(kind: Kind, program: Program, start: Lamps, max_minutes: S
 
     // `seen` is the whole history, so finding the lamps in it is a true repeat.
     invariant every minute in 0..seen.size { seen[minute] == lamps_after(program, start, minute) }
+
+    // The trial stops at the first repeat.
+    invariant has_no_repeat_before(program, start, seen.size + 1)
 
     // The goal hasn't been met yet, so the first time that it is gives the length.
     invariant is_unfinished_before(program, start, seen.size + 1)

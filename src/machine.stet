@@ -90,6 +90,14 @@ pub spec fn is_unfinished_before(program: Program, start: Lamps, steps: Int) -> 
   every earlier in 0..steps { not is_done_after(program, start, earlier) }
 }
 
+pub spec fn has_no_repeat_before(program: Program, start: Lamps, steps: Int) -> Bool {
+  every later in 0..steps {
+    every earlier in 0..later {
+      lamps_after(program, start, earlier) != lamps_after(program, start, later)
+    }
+  }
+}
+
 pub spec fn never_finishes(program: Program, start: Lamps) -> Bool {
   every steps: Int {
     if steps >= 0 { not is_done_after(program, start, steps) }
