@@ -31,6 +31,12 @@ pub type Cabinet {
       lamps_after(@run.job.program, @run.job.start, age) != frozen.lamps
     }
   }
+  // The mark appears only when every lamp matches the copy, so it can't give a fate away sooner.
+  // Once it's there, it stays.
+  claim every method {
+    @has_repeated
+      == (old @has_repeated or (@run.age > old @run.age and @frozen?.lamps == @run.lamps))
+  }
 
 pub fn Cabinet.new(take job: Job) -> Cabinet { Cabinet { run: Run.new(job) } }
 
@@ -42,7 +48,7 @@ pub fn Cabinet.is_unloaded(self) -> Bool {
 
 // Lets a minute pass, and returns whether the job finished in it.
 pub fn Cabinet.advance(edit self) -> Bool {
-  claim @run.job == old @run.job and @frozen == old @frozen
+  claim @run.job == old @run.job and @frozen == old @frozen and @is_dimmed == old @is_dimmed
   claim @run.age == old @run.age + if (old self).is_running() { 1 } else { 0 }
   claim result == ((old self).is_running() and not @is_running())
   claim @minutes_unloading == old @minutes_unloading + if (old self).is_running() { 0 } else { 1 }

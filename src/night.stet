@@ -96,7 +96,7 @@ spec fn pay_due(cabinet: Cabinet?) -> Int {
   if run.job.fate is :finishes(length) and run.age + 1 == length { length } else { 0 }
 }
 
-// Whether a job that was running is still in its cabinet, with its copy, and one step further on.
+// Whether a job that was running is still in its cabinet, watched as it was, and one step on.
 spec fn has_run_on(before: Cabinet?, after: Cabinet?) -> Bool {
   earlier = before else return true
   if not earlier.is_running() { return true }
@@ -104,6 +104,8 @@ spec fn has_run_on(before: Cabinet?, after: Cabinet?) -> Bool {
   later.run.job == earlier.run.job
     and later.run.age == earlier.run.age + 1
     and later.frozen == earlier.frozen
+    and later.is_dimmed == earlier.is_dimmed
+    and later.has_repeated == (earlier.has_repeated or earlier.frozen?.lamps == later.run.lamps)
 }
 
 // Lets a minute pass.
@@ -179,15 +181,30 @@ pub fn Night.cancel(edit self, place: Place) {
   @cabinets[place] = admit_next(edit @queue)
 }
 
+// Whether a chosen cabinet has a copy of its lamps as they are now, and any other has none.
+spec fn has_copy_if_chosen(is_chosen: Bool, occupant: Cabinet?) -> Bool {
+  some(Cabinet { run, frozen: some(frozen), .. }) = occupant else return not is_chosen
+  is_chosen and frozen.lamps == run.lamps and frozen.age == run.age
+}
+
 // Freezes a copy of a running job's lamps. There's only one copy, so any other is given up.
 pub fn Night.freeze(edit self, place: Place) {
   claim has_same_work(self, old self)
   claim if (old self).is_running(place) {
-    every other: Place { (@cabinets[other]?.frozen is not none) == (other == place) }
+    every other: Place { has_copy_if_chosen(other == place, @cabinets[other]) }
+  } else {
+    self == old self
+  }
+
+  claim every other: Place {
+    @cabinets[other]?.is_dimmed == (old @cabinets)[other]?.is_dimmed
   }
 
   if not @is_running(place) { return }
   for other in 0..cabinet_count {
+    // Saying this here saves the prover a long search.
+    invariant every earlier in 0..other { has_copy_if_chosen(earlier == place, @cabinets[earlier]) }
+
     edit cabinet = @cabinets[other] else continue
     if other == place { cabinet.freeze() } else { cabinet.discard_copy() }
   }
@@ -195,6 +212,17 @@ pub fn Night.freeze(edit self, place: Place) {
 
 pub fn Night.toggle_dimming(edit self, place: Place, row: Row) {
   claim has_same_work(self, old self)
+  claim every other: Place { @cabinets[other]?.frozen == (old @cabinets)[other]?.frozen }
+
+  // That row of that cabinet changes, and no other does.
+  claim every other: Place {
+    if @cabinets[other] is some(after) and (old @cabinets)[other] is some(before) {
+      every other_row: Row {
+        (after.is_dimmed[other_row] != before.is_dimmed[other_row])
+          == (other == place and other_row == row)
+      }
+    }
+  }
 
   if edit @cabinets[place] is some(cabinet) { cabinet.toggle_dimming(row) }
 }
@@ -204,7 +232,11 @@ spec fn has_same_work(night: Night, other: Night) -> Bool {
   night.minute == other.minute
     and night.queue == other.queue
     and night.log == other.log
-    and every place: Place { night.cabinets[place]?.run == other.cabinets[place]?.run }
+    and every place: Place {
+      night.cabinets[place]?.run == other.cabinets[place]?.run
+        and night.cabinets[place]?.minutes_unloading == other.cabinets[place]?.minutes_unloading
+        and night.cabinets[place]?.has_repeated == other.cabinets[place]?.has_repeated
+    }
 }
 
 fn admit_next(edit queue: List<Job>) -> Cabinet? {
