@@ -36,6 +36,15 @@ pub fn App.new(number: NightNumber) -> App {
 }
 
 pub fn App.pass_minute(edit self) {
+  claim @night.minute == old @night.minute + 1
+
+  // The report is of the night as it ended, and no fate is shown before then.
+  claim if @night.is_over() {
+    @screen is :morning(summary) and summary == Report.new(@night, @dealt)
+  } else {
+    @screen == old @screen
+  }
+
   @night.advance()
   if @night.is_over() { @screen = :morning(Report.new(@night, @dealt)) }
 }

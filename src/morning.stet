@@ -50,6 +50,8 @@ fn draw_scores(edit frame: Frame, summary: Report) {
 }
 
 fn lines(summary: Report) -> List<Line> {
+  claim every entry in summary.canceled { result.has(:job(entry.minute, entry.place, entry.run)) }
+
   canceled = summary.canceled.sorted_by(entry => match closeness(entry.run) {
     :short_by(minutes) => (0, minutes)
     :endless(_) => (1, 0)

@@ -40,6 +40,10 @@ pub data Report {
 pub fn Report.new(played: Night, jobs: [Job]) -> Report {
   claim result.score == played.score
   claim result.canceled == played.log.filter(entry => entry.ending is :canceled)
+  claim result.finished == played.log.filter(entry => entry.ending is :finished)
+
+  // The screen says "earned" of a job that has no minutes left, so a canceled one must have some.
+  claim every entry in result.canceled { closeness(entry.run) != :short_by(0) }
 
   var still_running = List<(Place, Run)>()
   for place, occupant in played.cabinets {
