@@ -1,9 +1,14 @@
 // Draws the machine room. Nothing here may look at a job's fate, which is the player's to guess.
+// `hides_every_fate` proves that nothing does.
+part room_secrecy
+
 import extra/tui { Frame, Style }
-import ./app { App }
+import ./app { App, Speed }
 import ./cabinet { Cabinet }
+import ./job { Run }
+import ./kinds { Kind }
 import ./machine { Goal, Lamps, Row, lamps_per_row }
-import ./night { Entry, Night, Place, clock_time, night_minutes }
+import ./night { Entry, Minute, Night, Place, cabinet_count, clock_time, night_minutes }
 import ./paint { amber, bright, faint, green, ice, muted, plain, red }
 
 // The cabinets stand in two rows, with a column of other panels to their right.
@@ -12,28 +17,26 @@ const panel_size = (20, 9)
 
 const row_letters = ["A", "B", "C", "D", "E"]
 
+// The helpers that have loops are given only what they show, which lets the proof skip over them.
 pub fn draw(edit frame: Frame, app: App) {
-  draw_header(edit frame, app)
-  for place, cabinet in app.night.cabinets {
-    panel = cabinet_panel(cabinet, place, place == app.selected)
-    put_panel(edit frame, place % cabinets_across, place / cabinets_across, panel)
-  }
-
-  put_panel(edit frame, cabinets_across, 0, copy_panel(app.night))
-  put_panel(edit frame, cabinets_across, 1, queue_panel(app.night))
-
-  if app.night.cabinets[app.selected] is some(cabinet) {
-    kind = cabinet.run.job.kind
-    frame.put(1, 19, "{kind.title}: ", bright)
-    frame.append(kind.advice, plain)
-  }
-
-  if app.night.log.last() is some(entry) { frame.put(1, 20, log_line(entry), muted) }
+  night = app.night
+  draw_header(edit frame, night.minute, night.score, app.speed, app.is_paused)
+  put_cabinets(edit frame, cabinet_panels(night, app.selected))
+  put_panel(edit frame, cabinets_across, 0, copy_panel(night))
+  put_panel(edit frame, cabinets_across, 1, queue_panel(night.queue.map(job => job.kind)))
+  draw_advice(edit frame, night.cabinets[app.selected]?.run.job.kind)
+  frame.put(1, 20, last_log_line(night), muted)
   if app.screen is :confirming_quit {
     draw_quit_question(edit frame)
   } else {
     draw_keys(edit frame)
   }
+}
+
+fn draw_advice(edit frame: Frame, chosen: Kind?) {
+  kind = chosen else return
+  frame.put(1, 19, "{kind.title}: ", bright)
+  frame.append(kind.advice, plain)
 }
 
 fn draw_quit_question(edit frame: Frame) {
@@ -60,17 +63,25 @@ fn put_panel(edit frame: Frame, across: Size, down: Size, panel: Frame) {
   frame.put_frame(across * panel_size.0, 1 + down * panel_size.1, panel)
 }
 
-fn draw_header(edit frame: Frame, app: App) {
-  frame.put(1, 0, "WILL IT EVER FINISH", amber)
-  frame.put(22, 0, clock_time(app.night.minute), bright)
-  paint.bar(edit frame, 28, 0, 24, app.night.minute, night_minutes, plain)
-  if app.is_paused {
-    frame.put(53, 0, "PAUSED", amber)
-  } else {
-    frame.put(53, 0, app.speed.name, muted)
+fn put_cabinets(edit frame: Frame, panels: [Frame]) {
+  for place, panel in panels {
+    put_panel(edit frame, place % cabinets_across, place / cabinets_across, panel)
   }
+}
 
-  frame.put(62, 0, "Score {app.night.score}", green)
+fn draw_header(edit frame: Frame, minute: Minute, score: Size, speed: Speed, is_paused: Bool) {
+  frame.put(1, 0, "WILL IT EVER FINISH", amber)
+  frame.put(22, 0, clock_time(minute), bright)
+  paint.bar(edit frame, 28, 0, 24, minute, night_minutes, plain)
+  if is_paused { frame.put(53, 0, "PAUSED", amber) } else { frame.put(53, 0, speed.name, muted) }
+  frame.put(62, 0, "Score {score}", green)
+}
+
+fn cabinet_panels(night: Night, selected: Place) -> List<Frame> {
+  List.filled_by(
+    cabinet_count,
+    place => cabinet_panel(night.cabinets[place], place, place == selected),
+  )
 }
 
 fn cabinet_panel(occupant: Cabinet?, place: Place, is_selected: Bool) -> Frame {
@@ -89,14 +100,11 @@ fn cabinet_panel(occupant: Cabinet?, place: Place, is_selected: Bool) -> Frame {
   paint.border(edit panel, weight, border_style, title, if is_selected { bright } else { plain })
 
   goal = run.job.program.goal
-  for row, letter in row_letters {
-    panel.put(2, 1 + row, letter, if is_in_goal(goal, row) { bright } else { muted })
-  }
-
+  draw_row_letters(edit panel, goal)
   lit_style = if cabinet.is_running() { amber } else { green }
   draw_lamps(edit panel, run.lamps, cabinet.is_dimmed, lit_style)
   panel.put(2, 6, goal_text(goal), plain)
-  mark_matching_rows(edit panel, cabinet)
+  if cabinet.frozen is some(frozen) { mark_matching_rows(edit panel, frozen.lamps, run.lamps) }
   if not cabinet.is_running() {
     panel.put(2, 7, "FINISHED +{run.age}", green)
   } else if cabinet.has_repeated {
@@ -109,25 +117,36 @@ fn cabinet_panel(occupant: Cabinet?, place: Place, is_selected: Bool) -> Frame {
   panel
 }
 
-fn copy_panel(night: Night) -> Frame {
-  var panel = paint.blank(panel_size)
-  for place, occupant in night.cabinets {
-    cabinet = occupant else continue
-    frozen = cabinet.frozen else continue
-    paint.border(edit panel, :light, ice, "COPY OF {place + 1}", ice)
-    for row, letter in row_letters { panel.put(2, 1 + row, letter, muted) }
-    draw_lamps(edit panel, frozen.lamps, cabinet.is_dimmed, ice)
-    mark_matching_rows(edit panel, cabinet)
-    panel.put(2, 6, "{cabinet.run.age - frozen.age} min ago", plain)
-    if cabinet.has_repeated {
-      panel.put(2, 7, "job has repeated", red)
-    } else {
-      panel.put(2, 7, "no repeat yet", muted)
-    }
+fn draw_row_letters(edit panel: Frame, goal: Goal?) {
+  for row, letter in row_letters {
+    is_watched = goal is some(wanted) and is_in_goal(wanted, row)
+    panel.put(2, 1 + row, letter, if is_watched { bright } else { muted })
+  }
+}
 
-    return panel
+fn copy_panel(night: Night) -> Frame {
+  holder = night.cabinets.find_where(cabinet => cabinet?.frozen is not none)
+  place = holder else return no_copy_panel()
+  cabinet = night.cabinets[place] else panic("that cabinet has the copy")
+  frozen = cabinet.frozen else panic("that cabinet has the copy")
+
+  var panel = paint.blank(panel_size)
+  paint.border(edit panel, :light, ice, "COPY OF {place + 1}", ice)
+  draw_row_letters(edit panel, none)
+  draw_lamps(edit panel, frozen.lamps, cabinet.is_dimmed, ice)
+  mark_matching_rows(edit panel, frozen.lamps, cabinet.run.lamps)
+  panel.put(2, 6, "{cabinet.run.age - frozen.age} min ago", plain)
+  if cabinet.has_repeated {
+    panel.put(2, 7, "job has repeated", red)
+  } else {
+    panel.put(2, 7, "no repeat yet", muted)
   }
 
+  panel
+}
+
+fn no_copy_panel() -> Frame {
+  var panel = paint.blank(panel_size)
   paint.border(edit panel, :light, faint, "FROZEN COPY", plain)
   for at, line in ["Press f to hold", "one pattern here", "and see whether", "it comes back."] {
     panel.put(2, 2 + at, line, muted)
@@ -136,10 +155,9 @@ fn copy_panel(night: Night) -> Frame {
   panel
 }
 
-fn mark_matching_rows(edit panel: Frame, cabinet: Cabinet) {
-  frozen = cabinet.frozen else return
-  for row, counter in frozen.lamps {
-    if counter == cabinet.run.lamps[row] { panel.put(16, 1 + row, "=", ice) }
+fn mark_matching_rows(edit panel: Frame, frozen: Lamps, live: Lamps) {
+  for row, counter in frozen {
+    if counter == live[row] { panel.put(16, 1 + row, "=", ice) }
   }
 }
 
@@ -176,18 +194,19 @@ fn goal_text(goal: Goal) -> Text {
   }
 }
 
-fn queue_panel(night: Night) -> Frame {
+fn queue_panel(kinds: [Kind]) -> Frame {
   var panel = paint.blank(panel_size)
   paint.border(edit panel, :light, faint, "QUEUE", plain)
-  for at, job in night.queue.first_items(5) {
-    panel.put(2, 1 + at, job.kind.title, if at == 0 { plain } else { muted })
+  for at, kind in kinds.first_items(5) {
+    panel.put(2, 1 + at, kind.title, if at == 0 { plain } else { muted })
   }
 
-  panel.put(2, 7, "{night.queue.size} waiting", muted)
+  panel.put(2, 7, "{kinds.size} waiting", muted)
   panel
 }
 
-fn log_line(entry: Entry) -> Text {
+fn last_log_line(night: Night) -> Text {
+  entry = night.log.last() else return ""
   what = match entry.ending {
     :finished => "finished"
     :canceled => "was canceled"

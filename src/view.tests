@@ -24,9 +24,11 @@ fn playing(take jobs: List<Job>) -> Player {
   player
 }
 
-fn Player.screen(edit self) -> Text {
-  @session.render((edit provider) => with ui.View = edit provider { show(edit @app) }).text()
+fn Player.frame(edit self) -> Frame {
+  @session.render((edit provider) => with ui.View = edit provider { show(edit @app) })
 }
+
+fn Player.screen(edit self) -> Text { @frame().text() }
 
 fn Player.press(edit self, keys: Str) {
   @session.send_keys(keys)
@@ -272,7 +274,8 @@ test "whatever keys are pressed, the room looks the same until the lamps differ"
       player.wait(250ms)
     }
 
-    expect players[0].screen() == players[1].screen()
+    // Runs have colors as well as text.
+    expect players[0].frame().runs() == players[1].frame().runs()
   }
 }
 
