@@ -1,6 +1,6 @@
-// Simple jobs for tests, which only use their top row.
+// Simple jobs for tests.
 import ./job { Job }
-import ./machine { Counter, Instruction, Program }
+import ./machine { Counter, Goal, Instruction, Lamps, Program }
 
 // A job that counts down, and finishes after `length` minutes.
 pub fn working(length: Counter) -> Job {
@@ -30,4 +30,14 @@ pub fn counting_to(last: Counter) -> Job {
   }
 
   Job.from_trial(:backup, program, [0; 5], 64) else panic("it outlasted its trial")
+}
+
+// A job whose lamps never change. Returns none if they already meet the goal.
+pub fn stuck(lamps: Lamps, goal: Goal) -> Job? {
+  Job.from_trial(:ledger, Program { instructions: [], goal }, lamps, 1)
+}
+
+// A job that always shows these lamps.
+pub fn showing(lamps: Lamps) -> Job {
+  stuck(lamps, :dark(0)) else stuck(lamps, :full(0)) else panic("a row can't be dark and full")
 }

@@ -1,0 +1,63 @@
+// Reads the room as a player would. This shares nothing with the code that draws it.
+import extra/tui { Frame, Style }
+import ./machine { Lamps }
+
+pub data Cell { char: Char, style: Style }
+
+// The cells inside a panel's border, which begin with row A.
+pub data Panel { lines: List<List<Cell>> }
+
+pub fn cabinet_at(frame: Frame, place: Size) -> Panel { panel_at(frame, place % 3, place / 3) }
+
+pub fn copy_in(frame: Frame) -> Panel { panel_at(frame, 3, 0) }
+
+pub fn queue_in(frame: Frame) -> Panel { panel_at(frame, 3, 1) }
+
+fn panel_at(frame: Frame, across: Size, level: Size) -> Panel {
+  lines = frame.runs()[2 + 9 * level..9 + 9 * level].map(runs => {
+    cells = runs.flat_map(run => run.text.char_list().map(char => Cell { char, style: run.style }))
+    copy cells[20 * across + 1..20 * across + 19]
+  })
+
+  Panel { lines }
+}
+
+pub fn Panel.line(self, at: Size) -> Text {
+  var text = ""
+  for cell in @lines[at] { text.push_char(cell.char) }
+  copy text.trim()
+}
+
+pub fn Panel.lamp_cells(self, row: Size) -> List<Cell> {
+  @lines[row].filter(cell => cell.char is '●' | '○' | '•' | '·')
+}
+
+// Returns none unless all 30 lamps are there.
+pub fn Panel.lamps(self) -> Lamps? {
+  var lamps: Lamps = [0; 5]
+  for row, letter in ["A", "B", "C", "D", "E"] {
+    cells = @lamp_cells(row)
+    if cells.size != 6 or not @line(row).starts_with(letter) { return none }
+    for cell in cells { lamps[row] = 2 * lamps[row] + Int(cell.char is '●' | '•') }
+  }
+
+  lamps
+}
+
+// The letters of the rows whose lamps are all small.
+pub fn Panel.dimmed_rows(self) -> Text {
+  @rows_where(row => @lamp_cells(row).all(cell => cell.char is '•' | '·'))
+}
+
+pub fn Panel.matching_rows(self) -> Text { @rows_where(row => @line(row).ends_with("=")) }
+
+pub fn Panel.bold_rows(self) -> Text { @rows_where(row => @lines[row][1].style.bold) }
+
+fn Panel.rows_where(self, is_wanted: fn(Size) -> Bool) -> Text {
+  var letters = ""
+  for row in 0..5 {
+    if is_wanted(row) { letters.push_char(@lines[row][1].char) }
+  }
+
+  letters
+}

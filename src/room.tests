@@ -1,0 +1,96 @@
+import extra/tui
+import ./eyes { cabinet_at, copy_in, queue_in }
+import ./job { Job }
+import ./machine { Counter, Instruction, Program }
+import ./samples { looping, showing, stuck, working }
+
+fn room_of(night: Night) -> Frame {
+  drawn(paint.blank((80, 24)), App { number: 1, dealt: [], night, screen: :room })
+}
+
+test "every pattern of every row can be read from a cabinet and its copy, dimmed or not" {
+  row: Row = each(0..5)
+  is_dimmed = each(false, true)
+  for counter in 0..=63 {
+    var lamps: Lamps = [1, 2, 4, 8, 16]
+    lamps[row] = counter
+    var night = Night.new([showing(lamps)])
+    night.freeze(0)
+    if is_dimmed { night.toggle_dimming(0, row) }
+    room = room_of(night)
+    expect cabinet_at(room, 0).lamps() == lamps and copy_in(room).lamps() == lamps
+  }
+}
+
+test "each cabinet shows its own job's lamps" (patterns: [Lamps; 6], dimmed: List<(Place, Row)>) {
+  var night = Night.new(patterns.map(lamps => showing(lamps)))
+  for (place, row) in dimmed { night.toggle_dimming(place, row) }
+  room = room_of(night)
+  for place, lamps in patterns { expect cabinet_at(room, place).lamps() == lamps }
+}
+
+// How light a color from the gray ramp is, from 0 to 23. The other colors in use are all vivid.
+fn lightness(color: tui.Color) -> Int {
+  :numbered(number) = color else panic("it depends on the terminal's theme")
+  match number {
+    232..=255 => number - 232
+    77 | 117 | 214 => 23
+    else => panic("nobody has checked that color {number} shows up")
+  }
+}
+
+test "every lamp stands out from the background, and a lit one is lighter than a dark one" {
+  var night = Night.new([working(0b101010)])
+  night.freeze(0)
+  if each(false, true) { night.toggle_dimming(0, 0) }
+  room = room_of(night)
+  for panel in [cabinet_at(room, 0), copy_in(room)] {
+    [lit, dark, ..] = panel.lamp_cells(0) else panic("the lamps are missing")
+    expect lightness(dark.style.color) >= lightness(dark.style.background) + 5
+    expect lightness(lit.style.color) >= lightness(dark.style.color) + 5
+    expect lit.style.background == dark.style.background
+  }
+}
+
+test "a goal is put in words, and its rows stand out" {
+  (row, other): (Row, Row) = (each(0..5), each(0..5))
+  letters = ["A", "B", "C", "D", "E"]
+  (letter, other_letter) = (letters[row], letters[other])
+  (goal, words, rows): (Goal, Text, Text) = if row == other {
+    each(
+      (:dark(row), "until {letter} is dark", "{letter}"),
+      (:full(row), "until {letter} is full", "{letter}"),
+    )
+  } else {
+    both = letters[min(row, other)] + letters[max(row, other)]
+    (:same(row, other), "until {letter} equals {other_letter}", both)
+  }
+
+  job = stuck([1, 2, 3, 4, 5], goal) else panic("it has no work")
+  panel = cabinet_at(room_of(Night.new([job])), 0)
+  expect panel.line(5) == words and panel.bold_rows() == rows
+}
+
+test "a row is marked in a cabinet and its copy only while it matches the copy" {
+  (row, unchanged): (Row, Str) =
+    each((0, "BCDE"), (1, "ACDE"), (2, "ABDE"), (3, "ABCE"), (4, "ABCD"))
+  program = Program { instructions: [Instruction { row, operation: :add(1) }], goal: :full(row) }
+  job = Job.from_trial(:backup, program, [1, 2, 3, 4, 5], 64) else panic("it didn't finish")
+  var night = Night.new([job, job])
+  night.freeze(1)
+  night.advance()
+  room = room_of(night)
+  expect cabinet_at(room, 1).matching_rows() == unchanged
+    and copy_in(room).matching_rows() == unchanged
+  expect cabinet_at(room, 0).matching_rows() == "" and copy_in(room).lamps() == job.start
+  expect cabinet_at(room, 1).line(6) == "ran 1 min   copy"
+    and cabinet_at(room, 0).line(6) == "ran 1 min"
+}
+
+test "the queue shows its first five jobs in order, and how many wait" {
+  (payroll, cipher, ledger) = (working(9), looping(9), showing([0; 5]))
+  night = Night.new(List.filled(6, payroll) + [cipher, ledger, ledger, payroll, cipher, ledger])
+  panel = queue_in(room_of(night))
+  expect List.filled_by(7, at => panel.line(at))
+    == ["CIPHER", "LEDGER", "LEDGER", "PAYROLL", "CIPHER", "", "6 waiting"]
+}
