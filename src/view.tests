@@ -1,8 +1,10 @@
 // A Session runs the view with no terminal.
 import ./dealer
+import ./eyes { cabinet_at, copy_in, queue_in }
 import ./job { Job }
 import ./kinds { Kind }
-import ./night { Night }
+import ./night { Night, Place }
+import ./plain_night { PlainNight }
 import ./samples { counting_to, looping, working }
 
 const up = "\x1b[A"
@@ -119,6 +121,14 @@ test "the night waits while the terminal is too small for all of the lamps" {
   expect player.screen().contains("ran 2 min")
 }
 
+test "q quits while the terminal is too small" {
+  var player = playing([working(40)])
+  player.session.resize((40, 10))
+  player.press("")
+  player.press("q")
+  expect player.session.has_quit()
+}
+
 test "a screen of any size can be drawn" (columns: u8, rows: u8) {
   var player = playing([working(40)])
   player.session.resize((Int(columns), Int(rows)))
@@ -159,6 +169,18 @@ test "a letter dims a row of the chosen cabinet and of its copy, until it's pres
   // The next job starts with every row bright, too.
   player.press(each("a", "x"))
   expect player.panel(0, 0)[1].contains("A ● ○ ● ● ○ ○")
+}
+
+test "each letter dims the row that bears it, in the chosen cabinet alone" {
+  (key, letter) = each(("a", "A"), ("b", "B"), ("c", "C"), ("d", "D"), ("e", "E"))
+  chosen = each(0..6)
+  var player = playing(List.filled(6, working(40)))
+  player.press("{chosen + 1}f{key}")
+  room = player.frame()
+  expect copy_in(room).dimmed_rows() == letter
+  for place in 0..6 {
+    expect cabinet_at(room, place).dimmed_rows() == if place == chosen { letter } else { "" }
+  }
 }
 
 test "dimming the only row that moves doesn't make a repeat" {
@@ -284,4 +306,98 @@ test "the advice on the chosen job is named, and fits on the screen" {
   var player = playing([working(40)] + dealer.deal(1).filter(job => job.kind == kind))
   player.press("2")
   expect player.screen().lines()[19].trim() == "{kind.title}: {kind.advice}"
+}
+
+type Move = choose(Place) | freeze | dim(Letter) | cancel | wait(Pause)
+type Letter = Int where 0 <= it < 5
+type Pause = Int where 1 <= it <= 80
+type Moves = List<Move> where it.size <= 40
+
+// Makes a move in the game and in its plain version, and compares all that the room then shows.
+fn Player.follow(edit self, edit plain: PlainNight, move: Move) {
+  match move {
+    :choose(place) => {
+      @press("{place + 1}")
+      plain.chosen = place
+    }
+    :freeze => {
+      @press("f")
+      plain.freeze()
+    }
+    :dim(row) => {
+      @press(["a", "b", "c", "d", "e"][row])
+      plain.dim(row)
+    }
+    :cancel => {
+      @press("x")
+      plain.cancel()
+    }
+    :wait(minutes) => for _ in 0..min(minutes, 479 - plain.minute) {
+      @app.pass_minute()
+      plain.pass_minute()
+    }
+  }
+
+  room = @frame()
+  expect room.text().lines()[0].trim().ends_with("Score {plain.score}")
+  expect queue_in(room).line(6) == "{plain.queue.size} waiting"
+  expect copy_in(room).lamps() == plain.frozen?.lamps
+  for place, occupant in plain.cabinets {
+    panel = cabinet_at(room, place)
+    expect panel.lamps() == occupant?.lamps
+    cabinet = occupant else continue
+    expect panel.dimmed_rows() == cabinet.dimmed_rows()
+      and panel.line(6).starts_with(cabinet.status())
+  }
+}
+
+// Lets the night end, and compares every job in the report with the plain version's.
+fn Player.compare_reports(edit self, edit plain: PlainNight) {
+  while plain.minute < 480 { plain.pass_minute() }
+  @wait_for_morning()
+  expect @screen().lines()[2].words().get(4) == "{plain.score}"
+
+  var listed = List<Text>()
+  loop {
+    lines = @screen()
+      .lines()
+      .map(
+        line => line.words()
+          .filter(word => not word.starts_with("━") and not word.starts_with("─"))
+          .join(" ")
+      )
+    if not lines[22].contains("more") {
+      listed.extend(lines[8..22])
+      break
+    }
+
+    listed.push(lines[8])
+    @press(down)
+  }
+
+  expect listed.filter(line => line.contains(" ran ")) == plain.report()
+}
+
+test "a dealt night agrees with a plain version, whatever is pressed" (number: u16, moves: Moves) {
+  set_time_limit(120s)
+
+  // A short queue lets some nights run out of jobs.
+  jobs = copy dealer.deal(number + 1).first_items(if number % 2 == 0 { 96 } else { 8 })
+  var player = playing(jobs), plain = PlainNight.new(jobs)
+  for move in moves { player.follow(edit plain, move) }
+  player.compare_reports(edit plain)
+}
+
+test "a night that's played to the end with the copy agrees with a plain version" {
+  jobs = dealer.deal(1)
+  var player = playing(jobs), plain = PlainNight.new(jobs), caught = 0
+  for place in 0..6 {
+    moves: List<Move> = [:choose(place), :dim(place % 5), :freeze, :wait(40), :wait(39)]
+    for move in moves { player.follow(edit plain, move) }
+    if player.screen().contains("REPEATS FOREVER") { caught += 1 }
+    player.follow(edit plain, :cancel)
+  }
+
+  player.compare_reports(edit plain)
+  expect caught > 0 and plain.score > 0 and plain.canceled.size >= 4
 }
