@@ -31,6 +31,21 @@ test "the idler never gets past a loop, and the seer gets past them all" {
   expect report.idle_score == 10 and report.seer_score == 30 and report.rank() == :sleeper
 }
 
+test "the seer loses no time over a long run of loops" {
+  // Each cabinet has time for eight of these, and the last finishes at 05:57.
+  jobs = List.filled(60, looping(9)) + List.filled(60, working(57))
+  expect report_of(jobs, (edit _played) => {}).seer_score == 6 * 8 * 57
+}
+
+test "a job that's still on show at dawn is reported as finished, and not as running" {
+  report = report_of(List.filled(6, looping(9)) + [working(10)], (edit played) => {
+    if played.minute == 469 { played.cancel(0) }
+  })
+
+  expect report.finished.map(entry => (entry.minute, entry.place)) == [(479, 0)]
+  expect report.still_running.map(((place, _)) => place) == [1, 2, 3, 4, 5]
+}
+
 test "the rank depends on the two rivals' scores" {
   (score, rank) = each(
     (199, Rank.menace),

@@ -2,7 +2,7 @@ import extra/tui
 import ./eyes { cabinet_at, copy_in, queue_in }
 import ./job { Job }
 import ./machine { Counter, Instruction, Program }
-import ./samples { looping, showing, stuck, working }
+import ./samples { counting_to, looping, showing, stuck, working }
 
 fn room_of(night: Night) -> Frame {
   drawn(paint.blank((80, 24)), App { number: 1, dealt: [], night, screen: :room })
@@ -50,6 +50,18 @@ test "every lamp stands out from the background, and a lit one is lighter than a
     expect lightness(lit.style.color) >= lightness(dark.style.color) + 5
     expect lit.style.background == dark.style.background
   }
+}
+
+test "lamps are amber whatever their job's fate, and turn green when it has finished" {
+  var night = Night.new([counting_to(63), counting_to(50)])
+  for _ in 0..62 { night.advance() }
+  expect lit_style_at(night, 0) == amber and lit_style_at(night, 1) == amber
+  night.advance()
+  expect lit_style_at(night, 0) == green and lit_style_at(night, 1) == amber
+}
+
+fn lit_style_at(night: Night, place: Place) -> Style? {
+  cabinet_at(room_of(night), place).lamp_cells(0).first_where(cell => cell.char == '●')?.style
 }
 
 test "a goal is put in words, and its rows stand out" {

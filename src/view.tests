@@ -99,13 +99,31 @@ test "x cancels the chosen job, and admits the next" {
 }
 
 test "the night can be paused, slowed and hurried" {
-  (keys, minutes) = each(("", 4), (" ", 0), ("  ", 4), ("--", 2), ("+-", 4), ("++", 16), ("=", 16))
+  (keys, minutes) =
+    each(("", 4), (" ", 0), ("  ", 4), ("--", 2), ("+-", 4), ("-+", 4), ("++", 16), ("=", 16))
   var player = playing([])
   player.press(keys)
   player.wait(1s)
   before = player.app.night.minute
   player.wait(2s)
   expect player.app.night.minute - before == minutes
+}
+
+test "the header shows the time, the speed and whether the night is paused" {
+  (keys, pace) = each(("", "steady"), ("-", "slow"), ("+", "fast"), (" ", "PAUSED"))
+  var player = playing([])
+  for _ in 0..125 { player.app.pass_minute() }
+  player.press(keys)
+  expect player.screen().lines()[0].words().list()[4..]
+    == ["00:05", "━".repeat(6) + "─".repeat(18), pace, "Score", "0"]
+}
+
+test "freezing, dimming and canceling work while the night is paused" {
+  var player = playing([working(40), working(40)])
+  player.press(" fb2x")
+  room = player.frame()
+  expect player.app.is_paused and copy_in(room).lamps() == working(40).start
+  expect cabinet_at(room, 0).dimmed_rows() == "B" and cabinet_at(room, 1).lamps() is none
 }
 
 test "the night waits while the terminal is too small for all of the lamps" {
@@ -127,6 +145,18 @@ test "q quits while the terminal is too small" {
   player.press("")
   player.press("q")
   expect player.session.has_quit()
+}
+
+test "a larger terminal shows the whole room, in its middle" {
+  (columns, rows, margin, top) = each((81, 25, 0, 0), (82, 26, 1, 1), (120, 40, 20, 8))
+  var player = playing(dealer.deal(1))
+  smallest = player.screen().lines().map(line => " ".repeat(margin) + line)
+  player.session.resize((columns, rows))
+  player.press("")
+  larger = player.screen()
+  for at, line in smallest {
+    expect larger.lines()[top + at].trim_end() == line.trim_end()
+  }
 }
 
 test "a screen of any size can be drawn" (columns: u8, rows: u8) {
@@ -231,6 +261,20 @@ test "the morning report scores the night, and shows how close each canceled job
     """
 }
 
+test "the report gives each rival's own score" {
+  // Two cancels reach the second working job, but not the third.
+  loops = List.filled(6, looping(9))
+  var player = playing([working(10)] + loops + [working(20)] + loops + [working(30)])
+  player.press("2xx")
+  player.wait_for_morning()
+  scores = player.screen().lines()[2..5].map(line => copy line.first_bytes(34).trim())
+  expect scores == [
+    "Minutes of completed work      30",
+    "If you had canceled nothing    10",
+    "If you had seen every fate     60",
+  ]
+}
+
 test "every canceled job can be scrolled to, even if the whole queue was canceled" {
   var player = playing(List.filled_by(60, i => working(i + 1)))
   player.press("1" + "x".repeat(60) + "2x3x4x5x6x")
@@ -257,6 +301,18 @@ test "after dawn the room's keys do nothing, and n starts another night" {
   expect player.screen() == report_page
   player.press("n")
   expect player.screen().contains("22:00") and player.screen().contains("90 waiting")
+}
+
+test "another night starts afresh, with the jobs of the number that its report gives" {
+  var player = playing(List.filled(60, working(40)))
+  player.press("3 " + "x".repeat(50) + " +")
+  player.wait_for_morning()
+  player.press(page_down.repeat(4) + "n")
+  number = player.app.number
+  expect player.app.night == Night.new(dealer.deal(number)) and player.app.speed is :fast
+  player.wait_for_morning()
+  expect player.screen().lines()[0].trim() == "MORNING REPORT  night {number}"
+  expect player.screen().lines()[8].trim() == "Canceled, closest first: 0 jobs"
 }
 
 test "the night waits behind the briefing, which opens the game and comes back with ?" {
