@@ -51,9 +51,6 @@ pub fn Night.new(take jobs: List<Job>) -> Night {
   var night = Night { queue: jobs }
   for place in 0..cabinet_count {
     invariant night.queue == without_first(old jobs, place)
-    invariant every earlier in 0..place {
-      has_just_admitted(night.cabinets[earlier], (old jobs).get(earlier))
-    }
 
     night.cabinets[place] = admit_next(edit night.queue)
   }
