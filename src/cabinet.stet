@@ -1,6 +1,6 @@
 // A cabinet with a job in it, and what the operator has done to keep an eye on that job.
 import ./job { Job, Run }
-import ./machine { Lamps, Row, lamps_after, row_count }
+import ./machine { Lamps, Row, is_done_after, lamps_after, row_count }
 
 // A finished job stays on show for this long, so that the operator can see how it ended.
 const unloading_minutes = 3
@@ -40,7 +40,11 @@ pub type Cabinet {
 
 pub fn Cabinet.new(take job: Job) -> Cabinet { Cabinet { run: Run.new(job) } }
 
-pub fn Cabinet.is_running(self) -> Bool { not @run.has_finished() }
+pub fn Cabinet.is_running(self) -> Bool {
+  claim result == not is_done_after(@run.job.program, @run.job.start, @run.age)
+
+  not @run.has_finished()
+}
 
 pub fn Cabinet.is_unloaded(self) -> Bool {
   not @is_running() and @minutes_unloading >= unloading_minutes

@@ -58,9 +58,15 @@ pub fn Night.new(take jobs: List<Job>) -> Night {
   night
 }
 
-pub fn Night.is_over(self) -> Bool { @minute == night_minutes }
+pub fn Night.is_over(self) -> Bool {
+  claim result == (@minute >= 480)
+
+  @minute == night_minutes
+}
 
 pub fn Night.is_running(self, place: Place) -> Bool {
+  claim result == (@cabinets[place]?.run is some(run) and run.job.fate != :finishes(run.age))
+
   @cabinets[place] is some(cabinet) and cabinet.is_running()
 }
 
