@@ -12,13 +12,15 @@
 4. I'm paid once for each job that finishes, and nothing for one that I canceled, however close it was.
 5. The morning report lists every job that I canceled, and tells the truth about how close it was.
 6. Freezing and dimming only change what I see. Every lamp stays readable, and no job runs differently.
+7. A cabinet shows me its job's entire state and its true goal.
+8. The room never gives a fate away. I learn one only from the lamps, the copy or the morning report.
 
 ## Other rules
 - A night runs from 22:00 to 06:00, and a job takes one step a minute. A minute lasts half a second, or a whole one when slow and an eighth when fast.
 - The queue starts with 96 jobs and isn't refilled. Once it runs out, cabinets stand empty.
 - Each six jobs in the queue have one of every kind, and two to four loops.
 - A working job takes 30 to 180 minutes. A loop is 18 to 72 minutes long, and begins within the job's first hour. A copy that's frozen before then never matches.
-- A finished job stays on show for three minutes, and can't be canceled or frozen. A canceled job is replaced at once.
+- A finished job stays on show for three minutes, and can't be canceled or frozen. A canceled job is replaced at once. Jobs come from the front of the queue, and if several cabinets fall free together, the lowest number is filled first.
 - A job that finishes at 06:00 is paid. One that's still running then earns nothing, and the report gives its fate too.
 - The copy compares all five rows, dimmed or not. A job keeps its mark when the copy moves on. The copy, the mark and the dimming all leave with their job.
 - Freezing, dimming and canceling work while the night is paused.

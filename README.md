@@ -35,15 +35,27 @@ A finished job earns a point for each minute that it ran, and a canceled job ear
 
 ## What's proved
 - A job whose lamps repeat exactly will never finish.
-- Every job's fate is true. One that's said to finish does so on that very minute, and one that's said to loop never does.
+- Every job's fate is true. One that's said to finish does so on that very minute. One that's said to loop never finishes, and first repeats when its fate says.
+- A night is dealt 96 jobs, and each hand of six has one of every kind and two to four loops. A working job takes 30 to 180 minutes. A loop is 18 to 72 minutes long, and begins within the job's first hour. The dealer gets this by running each draft and throwing out the unfair ones, so it isn't proved to come to an end.
 - A job that's left alone takes one step each minute.
-- The frozen copy never marks a working job, and never misses a repeat of its pattern.
-- The score rises by a job's length in the minute that it finishes, and at no other time. Canceling a job logs it, earns nothing, and admits the job at the front of the queue.
-- The report has the night's score and every canceled job in the log. The minutes that it gives a job to finish are exact, and one that it calls endless is.
-- Freezing and dimming don't change any job, the queue, the log or the clock.
+- Every job that's admitted comes from the front of the queue and leaves it, whether at the start, after a cancel or after a finished job's three minutes on show. It starts with no copy, mark or dimming.
+- No job is lost or run twice. Each one is always waiting, running or in the log, and only one of those.
+- The score rises by a job's length in the minute that it finishes, and at no other time. Canceling a job logs it and earns nothing.
+- The frozen copy marks its job when every lamp matches, and at no other time. So it never marks a working job, and never misses a repeat of its pattern.
+- Freezing takes the one copy of the chosen job's lamps, and dimming switches one row of one cabinet. Neither changes any job, a mark, the queue, the log or the clock.
+- The room's drawing doesn't give a fate away. Two rooms are drawn alike, down to the colors, if they have the same kinds, goals, lamps, ages, copy, marks, dimming, clock, score, last log line and controls.
+- The report is made at dawn, from the night as it ended. It has the score and every canceled or finished job in the log, and each canceled job gets a line in the morning's list. The minutes that it gives a job to finish are exact. One that it calls endless is, and the loop's length is its shortest.
+
+These are about calls that return. Overflow and indexes are checked at run time where the compiler can't rule them out, and nothing is proved never to panic.
 
 ## What's only tested
-The proofs stop short of the screen. So the keys and all of the drawing are only tested, including that the lamps show the whole state and that the room doesn't give a fate away. So are the machine's operations, the dealer's mix of jobs, that dealing comes to an end, that no job is lost or run twice, that a loop's reported length is its shortest, and the two rivals' scores and the rating.
+- **What the screen shows.** The proof about the room says what can't affect it, and not that it's right. Tests read back every pattern of every row, dimmed or not, the lamps' contrast, and the words for every goal. They also read the report's lines, and scroll through them.
+- **The keys, the timer and the choice of screen,** including that they don't give a fate away. Generated games on dealt nights are compared with a plain version of the rules, after each move and in the morning.
+- **The machine's operations and goals.** The proofs and the plain version both take these as given.
+- **That dealing ends,** that the game plays the night that was dealt, and that a job's kind or its place in the queue doesn't settle its fate.
+- **The rest of the report:** the order of its list, the time and cabinet of a finished job, the jobs that are still running at dawn, the two rivals' scores and the rating.
+
+Nothing checks the numbers in the briefing against the dealer's, or the advice for kinds other than PAYROLL and LEDGER.
 
 ## The code
 | In src/ | What it has |
@@ -53,3 +65,5 @@ The proofs stop short of the screen. So the keys and all of the drawing are only
 | cabinet, night, report | The rules of a night, and what the morning makes of it |
 | app, view, main | The interface's state, its keys, and the terminal |
 | briefing, room, morning, paint | The drawing |
+| room_secrecy | The proof that the room hides every fate |
+| samples, eyes, plain_night | For tests: simple jobs, a reader of the screen, and a plain version of a night |
