@@ -188,6 +188,14 @@ test "f freezes a copy, which marks the rows that match and then the repeat" {
   expect player.panel(3, 0)[7].contains("job has repeated")
 }
 
+test "the copy goes on getting older while its finished job is on show" {
+  var player = playing([working(10)])
+  player.press("f")
+  player.wait(6s)
+  expect player.screen().contains("22:12") and player.screen().contains("FINISHED +10")
+  expect copy_in(player.frame()).line(5) == "12 min ago"
+}
+
 test "a letter dims a row of the chosen cabinet and of its copy, until it's pressed again" {
   var player = playing(List.filled(7, working(0b101100)))
   player.press("fa")
