@@ -13,7 +13,7 @@ pub data PlainCabinet {
   dim_presses: [Size; 5] = [0; 5],
 }
 
-pub data PlainCopy { place: Size, lamps: Lamps }
+pub data PlainCopy { place: Size, lamps: Lamps, frozen_at: Size }
 
 pub data PlainNight {
   queue: List<Job>,
@@ -48,7 +48,7 @@ fn PlainNight.running_at(self, place: Size) -> PlainCabinet? {
 
 pub fn PlainNight.freeze(edit self) {
   cabinet = @running_at(@chosen) else return
-  @frozen = PlainCopy { place: @chosen, lamps: cabinet.lamps }
+  @frozen = PlainCopy { place: @chosen, lamps: cabinet.lamps, frozen_at: @minute }
 }
 
 pub fn PlainNight.dim(edit self, row: Size) {
@@ -72,7 +72,7 @@ pub fn PlainNight.pass_minute(edit self) {
 
     cabinet.lamps = cabinet.job.program.step(cabinet.lamps)
     cabinet.age += 1
-    if @frozen == PlainCopy { place, lamps: cabinet.lamps } { cabinet.has_repeated = true }
+    if @frozen?.place == place and @frozen?.lamps == cabinet.lamps { cabinet.has_repeated = true }
     if cabinet.job.program.goal.is_met(cabinet.lamps) {
       cabinet.finished_at = @minute
       @score += cabinet.age

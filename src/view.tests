@@ -406,6 +406,13 @@ fn Player.follow(edit self, edit plain: PlainNight, move: Move) {
   expect room.text().lines()[0].trim().ends_with("Score {plain.score}")
   expect queue_in(room).line(6) == "{plain.queue.size} waiting"
   expect copy_in(room).lamps() == plain.frozen?.lamps
+  if plain.frozen is some(frozen) {
+    expect room.text().lines()[1].contains("COPY OF {frozen.place + 1}")
+    expect copy_in(room).line(5) == "{plain.minute - frozen.frozen_at} min ago"
+    has_repeated = plain.cabinets[frozen.place]?.has_repeated == true
+    expect copy_in(room).line(6) == if has_repeated { "job has repeated" } else { "no repeat yet" }
+  }
+
   for place, occupant in plain.cabinets {
     panel = cabinet_at(room, place)
     expect panel.lamps() == occupant?.lamps
@@ -450,6 +457,17 @@ test "a dealt night agrees with a plain version, whatever is pressed" (number: u
   var player = playing(jobs), plain = PlainNight.new(jobs)
   for move in moves { player.follow(edit plain, move) }
   player.compare_reports(edit plain)
+}
+
+type Length = Int where 1 <= it <= 20
+
+// Long waits would skip the few minutes in which one job makes way for the next.
+test "the room is right in every minute of a copy's life" (length: Length, delay: Length) {
+  jobs = List.filled(6, working(length)) + [looping(9), working(5)]
+  var player = playing(jobs), plain = PlainNight.new(jobs)
+  moves: List<Move> = [:wait(delay), :freeze]
+  for move in moves { player.follow(edit plain, move) }
+  for _ in 0..25 { player.follow(edit plain, :wait(1)) }
 }
 
 test "a night that's played to the end with the copy agrees with a plain version" {
