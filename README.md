@@ -43,7 +43,7 @@ A finished job earns a point for each minute that it ran, and a canceled job ear
 - The score rises by a job's length in the minute that it finishes, and at no other time. Canceling a job logs it and earns nothing.
 - The frozen copy marks its job when every lamp matches, and at no other time. So it never marks a working job, and never misses a repeat of its pattern.
 - Freezing takes the one copy of the chosen job's lamps, and dimming switches one row of one cabinet. Neither changes any job, a mark, the queue, the log or the clock.
-- The room's drawing doesn't give a fate away. Two rooms are drawn alike, down to the colors, if they have the same kinds, goals, lamps, ages, copy, marks, dimming, clock, score, last log line and controls.
+- The room's drawing doesn't give a fate away. Two rooms are drawn alike, down to the colors, if they have the same kinds, goals, lamps, ages, times on show, copy, marks, dimming, clock, score, last log line and controls.
 - The report is made at dawn, from the night as it ended. It has the score and every canceled or finished job in the log, and each canceled job gets a line in the morning's list. The minutes that it gives a job to finish are exact. One that it calls endless is, and the loop's length is its shortest.
 
 These are about calls that return. Overflow and indexes are checked at run time where the compiler can't rule them out, and nothing is proved never to panic.

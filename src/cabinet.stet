@@ -50,6 +50,9 @@ pub fn Cabinet.is_unloaded(self) -> Bool {
   not @is_running() and @minutes_unloading >= unloading_minutes
 }
 
+// How long ago the job came in. Unlike the job's age, this counts its time on show.
+pub fn Cabinet.minutes_occupied(self) -> Int { @run.age + @minutes_unloading }
+
 // Lets a minute pass, and returns whether the job finished in it.
 pub fn Cabinet.advance(edit self) -> Bool {
   claim @run.job == old @run.job and @frozen == old @frozen and @is_dimmed == old @is_dimmed

@@ -135,7 +135,7 @@ fn copy_panel(night: Night) -> Frame {
   draw_row_letters(edit panel, none)
   draw_lamps(edit panel, frozen.lamps, cabinet.is_dimmed, ice)
   mark_matching_rows(edit panel, frozen.lamps, cabinet.run.lamps)
-  panel.put(2, 6, "{cabinet.run.age - frozen.age} min ago", plain)
+  panel.put(2, 6, "{cabinet.minutes_occupied() - frozen.age} min ago", plain)
   if cabinet.has_repeated {
     panel.put(2, 7, "job has repeated", red)
   } else {

@@ -38,6 +38,7 @@ spec fn cabinets_look_alike(first: Cabinet?, second: Cabinet?) -> Bool {
     and cabinet.frozen == other.frozen
     and cabinet.has_repeated == other.has_repeated
     and cabinet.is_dimmed == other.is_dimmed
+    and cabinet.minutes_unloading == other.minutes_unloading
 }
 
 spec fn entries_look_alike(first: Entry?, second: Entry?) -> Bool {
