@@ -38,7 +38,8 @@ A finished job earns a point for each minute that it ran, and a canceled job ear
 - Every job's fate is true. One that's said to finish does so on that very minute. One that's said to loop never finishes, and first repeats when its fate says.
 - A night is dealt 96 jobs, and each hand of six has one of every kind and two to four loops. A working job takes 30 to 180 minutes. A loop is 18 to 72 minutes long, and begins within the job's first hour. The dealer gets this by running each draft and throwing out the unfair ones, so it isn't proved to come to an end.
 - A job that's left alone takes one step each minute.
-- Every job that's admitted comes from the front of the queue and leaves it, whether at the start, after a cancel or after a finished job's three minutes on show. It starts with no copy, mark or dimming.
+- Every job that's admitted comes from the front of the queue and leaves it, whether at the start, after a cancel or after a finished job. It starts with no copy, mark or dimming.
+- A finished job stays on show for exactly three minutes, with its lamps, its copy and its dimming left as they were.
 - No job is lost or run twice. Each one is always waiting, running or in the log, and only one of those.
 - The score rises by a job's length in the minute that it finishes, and at no other time. Canceling a job logs it and earns nothing.
 - The frozen copy marks its job when every lamp matches, and at no other time. So it never marks a working job, and never misses a repeat of its pattern.

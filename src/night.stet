@@ -106,9 +106,22 @@ spec fn has_run_on(before: Cabinet?, after: Cabinet?) -> Bool {
   later = after else return false
   later.run.job == earlier.run.job
     and later.run.age == earlier.run.age + 1
+    and later.minutes_unloading == 0
     and later.frozen == earlier.frozen
     and later.is_dimmed == earlier.is_dimmed
     and later.has_repeated == (earlier.has_repeated or earlier.frozen?.lamps == later.run.lamps)
+}
+
+// Whether a finished job that wasn't leaving has been on show a minute longer, and is otherwise
+// just as it was.
+spec fn has_stayed_on_show(before: Cabinet?, after: Cabinet?) -> Bool {
+  earlier = before else return true
+  if earlier.is_running() or is_leaving(before) { return true }
+  later = after else return false
+  later.minutes_unloading == earlier.minutes_unloading + 1
+    and later.run == earlier.run
+    and later.frozen == earlier.frozen
+    and later.is_dimmed == earlier.is_dimmed
 }
 
 // Lets a minute pass.
@@ -118,6 +131,7 @@ pub fn Night.advance(edit self) {
   claim @minute == old @minute + 1
   claim @score == old @score + (old @cabinets).sum(cabinet => pay_due(cabinet))
   claim every place: Place { has_run_on((old @cabinets)[place], @cabinets[place]) }
+  claim every place: Place { has_stayed_on_show((old @cabinets)[place], @cabinets[place]) }
   claim @log.starts_with(old @log)
 
   // The jobs that follow finished ones come from the front of the queue, lowest cabinet first, and
@@ -145,6 +159,7 @@ fn Night.advance_cabinet(edit self, place: Place) {
   claim @minute == old @minute and @log.starts_with(old @log)
   claim @score == old @score + pay_due(old @cabinets[place])
   claim has_run_on(old @cabinets[place], @cabinets[place])
+  claim has_stayed_on_show(old @cabinets[place], @cabinets[place])
   claim if is_leaving(old @cabinets[place]) {
     has_just_admitted(@cabinets[place], (old @queue).first())
       and @queue == without_first(old @queue, 1)
