@@ -55,8 +55,7 @@ These are about calls that return. Overflow and indexes are checked at run time 
 - **The machine's operations and goals.** The proofs and the plain version both take these as given.
 - **That dealing ends,** that the game plays the night that was dealt, and that a job's kind or its place in the queue doesn't settle its fate.
 - **The rest of the report:** the order of its list, the time and cabinet of a finished job, the jobs that are still running at dawn, the two rivals' scores and the rating.
-
-Nothing checks the numbers in the briefing against the dealer's, or the advice for kinds other than PAYROLL and LEDGER.
+- **The numbers in the briefing, and the advice.** Over a job's whole run, the signs for PAYROLL, LEDGER and MAILING tell every loop from every working job. The advice for BACKUP and SEATING is only a hint, and nothing checks it.
 
 ## The code
 | In src/ | What it has |

@@ -1,6 +1,9 @@
+import ./briefing
 import ./cabinet { Cabinet }
 import ./job { Run }
 import ./machine { Lamps }
+import ./night { clock_time, night_minutes }
+import ./paint
 
 test "a night's number decides its jobs" { expect deal(7) == deal(7) and deal(7) != deal(8) }
 
@@ -51,6 +54,15 @@ test "a dealt job finishes in 30 to 180 minutes, or is still running after a who
   }
 }
 
+test "the briefing gives the night's hours and the dealer's own limits" {
+  var frame = paint.blank((80, 24))
+  briefing.draw(edit frame, 1)
+  note = frame.text().words().list().join(" ")
+  expect note.contains("from {clock_time(0)} to {clock_time(night_minutes)}.")
+  expect note.contains("in {min_length} minutes to {F64(max_length) / 60.0} hours.")
+  expect note.contains("loops of {min_period} to {max_period} minutes,")
+}
+
 // Returns every pattern that a job shows in a night.
 fn patterns_of(job: Job) -> List<Lamps> {
   var run = Run.new(job), patterns: List<Lamps> = [job.start]
@@ -72,5 +84,20 @@ test "the signs that the advice gives for payrolls and ledgers mark exactly the 
 
     has_sign = [1, 2, 4, 8, 16, 32].any(lamp => suspect_lamps.all(row => (row & lamp) != 0))
     expect has_sign == (job.fate is :loops(_, _))
+  }
+}
+
+fn lit_count(row: Int) -> Int { row.to_radix(2, 6).count("1") }
+
+test "a mailing finishes exactly if its slow row loses lamps, as the advice says" {
+  for job in deal(each(1, 2, 3)).filter(dealt => dealt.kind is :mailing) {
+    // An ornament may shift too, but it does so every minute.
+    shift = job.program.instructions.first_where(
+      instruction => instruction.operation is :roll | :drain
+        and not instruction.conditions.is_empty()
+    ) else panic("it has no slow row")
+    at_start = lit_count(job.start[shift.row])
+    loses_lamps = patterns_of(job).any(lamps => lit_count(lamps[shift.row]) < at_start)
+    expect loses_lamps == (job.fate is :finishes(_))
   }
 }
