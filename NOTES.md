@@ -4,6 +4,10 @@
 - **How many frozen copies are there?** The spec says "a copy of one pattern". There is one for the whole room, so freezing another gives up the first.
 - **Does the game announce a repeat?** The spec only says that the copy is for comparison. A repeat lasts half a second, so the copy marks its job when every lamp matches. The other five cabinets are left to the player's eyes.
 - **What is completed work worth?** One point for each minute that the finished job ran.
+- **May a player count cards?** Six jobs have two to four loops, so once four have gone one way, the rest must go the other. That settles the last job in 2 hands of 9, which rule 8 doesn't allow for. On night 1, cabinets 1 to 4 work, so 5 and 6 must loop. Tossing a coin for each job would stop it, but would make nights less even and change every numbered night.
+- **Should "If you had seen every fate" be the best possible score?** That rival only cancels loops. Also canceling the jobs that can't finish by dawn earns about 8% more, and 2751 against 2464 on night 1. A stronger rival would make the ratings harder to reach.
+- **Should q always ask first?** It asks in the room, and in the help after 22:00. It quits at once in the help at 22:00, while the terminal is too small, and on the report. So a q that lands just after dawn closes the report unread.
+- **Should the advice on BACKUP and SEATING be a sure sign?** It's only a hint. A working job can go nearly two hours without getting further, as in night 173's cabinet 6 and night 226's cabinet 1. The dealer could throw such jobs out.
 
 ## Rules that must always hold
 1. If I see a job's lamps repeat exactly, that job will never finish.
@@ -25,4 +29,4 @@
 - The copy compares all five rows, dimmed or not. A job keeps its mark when the copy moves on. The copy, the mark and the dimming all leave with their job.
 - Freezing, dimming and canceling work while the night is paused.
 - The night waits during the briefing, during the question about quitting, and while the terminal is too small. Quitting before dawn gives no report. Nothing is saved.
-- A score at or below that of canceling nothing gets one of the two lowest ratings. Above that, the rating rises at 45%, 60% and 75% of the score for seeing every fate. That rival only cancels loops, so it can be beaten.
+- A score at or below that of canceling nothing gets one of the two lowest ratings. Above that, the rating rises at 45%, 60% and 75% of the score for seeing every fate.

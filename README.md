@@ -31,7 +31,7 @@ It needs a terminal of at least 80 by 24.
 | Space, - and + | Pause, slow down and speed up |
 | ? and q | Help and quit |
 
-A finished job earns a point for each minute that it ran, and a canceled job earns nothing. The copy gives a sure answer, but it's too slow to check every job, so a good score takes reading the lamps. The report shows how close each canceled job was. It also rates you against an operator who cancels nothing, and one who can see every fate.
+A finished job earns a point for each minute that it ran, and a canceled job earns nothing. A match with the copy is a sure sign of a loop. No match may only mean that you froze it before the loop began, which can take an hour. The copy is too slow to check every job, so a good score takes reading the lamps. The report shows how close each canceled job was. It also rates you against an operator who cancels nothing, and one who cancels every loop on sight.
 
 ## What's proved
 - A job whose lamps repeat exactly will never finish.
@@ -50,7 +50,7 @@ A finished job earns a point for each minute that it ran, and a canceled job ear
 These are about calls that return. Overflow and indexes are checked at run time where the compiler can't rule them out, and nothing is proved never to panic.
 
 ## What's only tested
-- **What the screen shows.** The proof about the room says what can't affect it, and not that it's right. Tests read back every pattern of every row, dimmed or not, the lamps' contrast, and the words for every goal. They also read the report's lines, and scroll through them.
+- **What the screen shows.** The proof about the room says what can't affect it, and not that it's right. Tests read back every pattern of every row, dimmed or not, the lamps' contrast, the words for every goal, and the copy's age. They also read the report's lines, and scroll through them.
 - **The keys, the timer and the choice of screen,** including that they don't give a fate away. Generated games on dealt nights are compared with a plain version of the rules, after each move and in the morning.
 - **The machine's operations and goals.** The proofs and the plain version both take these as given.
 - **That dealing ends,** that the game plays the night that was dealt, and that a job's kind or its place in the queue doesn't settle its fate.

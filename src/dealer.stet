@@ -45,7 +45,7 @@ pub fn deal(night_number: Int) -> List<Job> {
   jobs
 }
 
-// The number of loops varies, so that the last job's fate can't be told by counting the others.
+// The number of loops varies, so counting only tells a fate once four jobs have gone the same way.
 fn deal_hand(edit rng: Rng) -> List<Job> {
   claim is_mixed_hand(result)
   claim every job in result { is_as_promised(job.fate) }

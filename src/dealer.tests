@@ -20,7 +20,7 @@ test "a job's name doesn't give its fate away" {
   expect jobs.any(job => job.fate is :loops(_, _)) and jobs.any(job => job.fate is :finishes(_))
 }
 
-test "a job's place in its hand doesn't give its fate away, and nor does counting the others" {
+test "a job's place in its hand doesn't give its fate away, and the number of loops varies" {
   hands =
     (deal(1) + deal(2) + deal(3)).chunks(6).map(hand => hand.map(job => job.fate is :loops(_, _)))
   for place in 0..6 {
