@@ -1,13 +1,7 @@
 # Notes
 
 ## Open questions about the spec
-- **How many frozen copies are there?** The spec says "a copy of one pattern". There is one for the whole room, so freezing another gives up the first.
-- **Does the game announce a repeat?** The spec only says that the copy is for comparison. A repeat lasts half a second, so the copy marks its job when every lamp matches. The other five cabinets are left to the player's eyes.
-- **What is completed work worth?** One point for each minute that the finished job ran.
-- **May a player count cards?** Six jobs have two to four loops, so once four have gone one way, the rest must go the other. That settles the last job in 2 hands of 9, which rule 8 doesn't allow for. On night 1, cabinets 1 to 4 work, so 5 and 6 must loop. Tossing a coin for each job would stop it, but would make nights less even and change every numbered night.
-- **Should "If you had seen every fate" be the best possible score?** That rival only cancels loops. Also canceling the jobs that can't finish by dawn earns about 8% more, and 2751 against 2464 on night 1. A stronger rival would make the ratings harder to reach.
-- **Should q always ask first?** It asks in the room, and in the help after 22:00. It quits at once in the help at 22:00, while the terminal is too small, and on the report. So a q that lands just after dawn closes the report unread.
-- **Should the advice on BACKUP and SEATING be a sure sign?** It's only a hint. A working job can go nearly two hours without getting further, as in night 173's cabinet 6 and night 226's cabinet 1. The dealer could throw such jobs out.
+None.
 
 ## Rules that must always hold
 1. If I see a job's lamps repeat exactly, that job will never finish.
@@ -17,7 +11,9 @@
 5. The morning report lists every job that I canceled, and tells the truth about how close it was.
 6. Freezing and dimming only change what I see. Every lamp stays readable, and no job runs differently.
 7. A cabinet shows me its job's entire state and its true goal.
-8. The room never gives a fate away. I learn one only from the lamps, the copy or the morning report.
+8. The room never gives a fate away. I learn one only from the lamps, the copy, counting the loops among six jobs, or the morning report. Nothing to do with replays gives one away before dawn.
+9. A replay shows exactly the lamps that the job showed, or would have shown, at that minute, however I got there. All that it says of the job and my copy is true.
+10. Replaying never changes the report, and earns nothing.
 
 ## Other rules
 - A night runs from 22:00 to 06:00, and a job takes one step a minute. A minute lasts half a second, or a whole one when slow and an eighth when fast.
@@ -29,4 +25,12 @@
 - The copy compares all five rows, dimmed or not. A job keeps its mark when the copy moves on. The copy, the mark and the dimming all leave with their job.
 - Freezing, dimming and canceling work while the night is paused.
 - The night waits during the briefing, during the question about quitting, and while the terminal is too small. Quitting before dawn gives no report. Nothing is saved.
+- q asks first in the room, and in the help after 22:00. It quits at once in the help at 22:00, on the report, and while the terminal is too small, even if a replay is open.
+- The rival who sees every fate cancels only loops, so that score can be beaten.
 - A score at or below that of canceling nothing gets one of the two lowest ratings. Above that, the rating rises at 45%, 60% and 75% of the score for seeing every fate.
+- One job in the report is selected, at first the top one. The list scrolls to keep it in view, with any headings next to it. Page Up and Page Down move about a screen, and never scroll past a line unseen. Leaving a replay returns to the report as it was.
+- A replay counts the job's own minutes, from 0 at its admission, and dims nothing. It opens paused at the minute when the job was canceled, finished or met the dawn.
+- A working job's replay ends at its finish, even beyond a cancel or dawn. A finish that the night never reached "would have finished", and shows no points. A loop's replay ends at its first repeat, or one whole loop after the opening minute, whichever is later.
+- Every key that moves through a replay's minutes pauses it, and stops at the ends. Play stops at the end, where Space does nothing, and waits while the terminal is too small. Each replay starts at the room's speed, and a change of speed is for that replay alone.
+- A replay's chart has one row's lamps, leftmost on top, for the 73 minutes that end with the one shown. Minutes before 0 are blank. It starts on the first row that the goal names. Choosing another stops at A and E, and doesn't pause.
+- A replay always says how and when the job ended, and when it finishes, or when its loop begins and first repeats. For a loop it explains the copy by the first of these that fits: it matched, with the minute of the job's first mark; the job was never frozen; its last copy was frozen before the loop began, with that minute; or that copy was given up too soon, with the minutes when it was frozen and would have matched.
