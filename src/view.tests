@@ -1,54 +1,10 @@
-// A Session runs the view with no terminal.
 import ./dealer
 import ./eyes { cabinet_at, copy_in, queue_in }
-import ./job { Job }
 import ./kinds { Kind }
 import ./night { Night, Place }
 import ./plain_night { PlainNight }
+import ./player { Player, down, left, page_down, page_up, playing, right, up }
 import ./samples { counting_to, looping, working }
-
-const up = "\x1b[A"
-const down = "\x1b[B"
-const right = "\x1b[C"
-const left = "\x1b[D"
-const page_up = "\x1b[5~"
-const page_down = "\x1b[6~"
-
-type Player { app: App, session: ui.Session }
-
-fn playing(take jobs: List<Job>) -> Player {
-  var player = Player {
-    app: App { number: 1, night: Night.new(jobs), dealt: jobs, screen: :room },
-    session: ui.Session.new((80, 24)),
-  }
-
-  _ = player.screen()
-  player
-}
-
-fn Player.frame(edit self) -> Frame {
-  @session.render((edit provider) => with ui.View = edit provider { show(edit @app) })
-}
-
-fn Player.screen(edit self) -> Text { @frame().text() }
-
-fn Player.press(edit self, keys: Str) {
-  @session.send_keys(keys)
-  _ = @screen()
-}
-
-fn Player.wait(edit self, time: Duration) {
-  for _ in 0..time.ms() / 125 {
-    @session.advance(125ms)
-    _ = @screen()
-  }
-}
-
-// Skips the drawing until the night's last minute, to save time.
-fn Player.wait_for_morning(edit self) {
-  while @app.night.minute < 479 { @app.pass_minute() }
-  @wait(1s)
-}
 
 // Returns the characters of a panel, which is counted from the top left.
 fn Player.panel(edit self, across: Size, level: Size) -> List<Text> {

@@ -1,0 +1,50 @@
+// Plays the game for a test. A Session runs the view with no terminal.
+import extra/term_ui as ui
+import extra/tui { Frame }
+import ./app { App }
+import ./job { Job }
+import ./night { Night }
+import ./view
+
+pub const up = "\x1b[A"
+pub const down = "\x1b[B"
+pub const right = "\x1b[C"
+pub const left = "\x1b[D"
+pub const page_up = "\x1b[5~"
+pub const page_down = "\x1b[6~"
+
+pub data Player { app: App, session: ui.Session }
+
+pub fn playing(take jobs: List<Job>) -> Player {
+  var player = Player {
+    app: App { number: 1, night: Night.new(jobs), dealt: jobs, screen: :room },
+    session: ui.Session.new((80, 24)),
+  }
+
+  _ = player.screen()
+  player
+}
+
+pub fn Player.frame(edit self) -> Frame {
+  @session.render((edit provider) => with ui.View = edit provider { view.show(edit @app) })
+}
+
+pub fn Player.screen(edit self) -> Text { @frame().text() }
+
+pub fn Player.press(edit self, keys: Str) {
+  @session.send_keys(keys)
+  _ = @screen()
+}
+
+pub fn Player.wait(edit self, time: Duration) {
+  for _ in 0..time.ms() / 125 {
+    @session.advance(125ms)
+    _ = @screen()
+  }
+}
+
+// Skips the drawing until the night's last minute, to save time.
+pub fn Player.wait_for_morning(edit self) {
+  while @app.night.minute < 479 { @app.pass_minute() }
+  @wait(1s)
+}
