@@ -1,7 +1,6 @@
 // Draws the morning report.
 import extra/tui { Frame, Style }
-import ./job { Run }
-import ./night { Entry, Minute, Place, clock_time, night_minutes }
+import ./night { Entry, clock_time }
 import ./paint { amber, bright, green, ice, muted, plain, red }
 import ./report { Report, closeness }
 
@@ -9,7 +8,7 @@ import ./report { Report, closeness }
 const list_top = 8
 pub const list_rows = 14
 
-type Line = gap | heading(Text) | job(Minute, Place, Run)
+type Line = gap | heading(Text) | job(Entry)
 
 pub fn max_scroll(summary: Report) -> Size { max(lines(summary).size - list_rows, 0) }
 
@@ -25,7 +24,7 @@ pub fn draw(edit frame: Frame, summary: Report, night_number: Int, scroll: Size)
     match line {
       :gap => {}
       :heading(text) => frame.put(1, list_top + at, text, bright)
-      :job(minute, place, run) => draw_job(edit frame, list_top + at, minute, place, run)
+      :job(entry) => draw_job(edit frame, list_top + at, entry)
     }
   }
 
@@ -50,28 +49,27 @@ fn draw_scores(edit frame: Frame, summary: Report) {
 }
 
 fn lines(summary: Report) -> List<Line> {
-  claim every entry in summary.canceled { result.has(:job(entry.minute, entry.place, entry.run)) }
+  claim every entry in summary.canceled { result.has(:job(entry)) }
 
   canceled = summary.canceled.sorted_by(entry => match closeness(entry.run) {
     :short_by(minutes) => (0, minutes)
     :endless(_) => (1, 0)
   })
 
-  still_running = summary.still_running.map(((place, run)) => Line.job(night_minutes, place, run))
-  section("Canceled, closest first", canceled.map(entry_line))
+  section("Canceled, closest first", canceled)
     + [Line.gap]
-    + section("Still running at dawn", still_running)
+    + section("Still running at dawn", summary.still_running)
     + [Line.gap]
-    + section("Finished", summary.finished.map(entry_line))
+    + section("Finished", summary.finished)
 }
 
-fn entry_line(entry: Entry) -> Line { :job(entry.minute, entry.place, entry.run) }
-
-fn section(title: Str, jobs: List<Line>) -> List<Line> {
-  [Line.heading("{title}: {jobs.size.with_noun("job", "jobs")}")] + jobs
+fn section(title: Str, jobs: [Entry]) -> List<Line> {
+  [Line.heading("{title}: {jobs.size.with_noun("job", "jobs")}")]
+    + jobs.map(entry => Line.job(entry))
 }
 
-fn draw_job(edit frame: Frame, row: Int, minute: Minute, place: Place, run: Run) {
+fn draw_job(edit frame: Frame, row: Int, entry: Entry) {
+  Entry { minute, place, run, .. } = entry
   title = run.job.kind.title.pad_end(7)
   age = "{run.age}".pad_start(3)
   frame.put(3, row, "{clock_time(minute)}  {place + 1} {title}  ran {age} min", plain)

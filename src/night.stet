@@ -9,7 +9,7 @@ pub const night_minutes = 8 * 60
 pub type Place = Int where 0 <= it < cabinet_count
 pub type Minute = Int where 0 <= it <= night_minutes
 
-pub type Ending = finished | canceled
+pub type Ending = finished | canceled | met_dawn
 
 // A job as it was when it ended.
 pub data Entry { minute: Minute, place: Place, run: Run, ending: Ending }
@@ -24,6 +24,8 @@ pub type Night {
 }
   // The log is right about which jobs finished.
   claim every entry in @log { (entry.ending is :finished) == entry.run.has_finished() }
+  // A job that meets the dawn stays in its cabinet, so only the report has an entry for it.
+  claim every entry in @log { entry.ending is not :met_dawn }
   // The score is the running time of the jobs that finished, and of no others.
   claim @score == @log.sum(entry => if entry.ending is :finished { entry.run.age } else { 0 })
   // No job is lost or run twice.

@@ -1,7 +1,7 @@
 // What the morning report says. This is where the player learns each job's fate.
 import ./job { Job, Run }
 import ./machine { is_done_after, is_unfinished_before, never_finishes }
-import ./night { Ending, Minute, Night, Place, cabinet_count }
+import ./night { Entry, Night, cabinet_count }
 
 // How close a job was to finishing.
 pub type Closeness = short_by(minutes: Size) | endless(period: Size)
@@ -31,9 +31,9 @@ pub data Report {
   idle_score: Size,
   // What they earn if every loop is canceled on sight.
   seer_score: Size,
-  finished: List<night.Entry>,
-  canceled: List<night.Entry>,
-  still_running: List<(Place, Run)>,
+  finished: List<Entry>,
+  canceled: List<Entry>,
+  still_running: List<Entry>,
 }
 
 // `jobs` is the night's whole queue, as it was dealt.
@@ -45,10 +45,15 @@ pub fn Report.new(played: Night, jobs: [Job]) -> Report {
   // The screen says "earned" of a job that has no minutes left, so a canceled one must have some.
   claim every entry in result.canceled { closeness(entry.run) != :short_by(0) }
 
-  var still_running = List<(Place, Run)>()
+  var still_running = List<Entry>()
   for place, occupant in played.cabinets {
     if occupant is some(cabinet) and cabinet.is_running() {
-      still_running.push((place, cabinet.run))
+      still_running.push(Entry {
+        minute: played.minute,
+        place,
+        run: cabinet.run,
+        ending: :met_dawn,
+      })
     }
   }
 

@@ -22,7 +22,7 @@ test "the report sorts every job that ran, and says how close the canceled ones 
 
   expect report.score == 20 and report.finished.map(entry => entry.place) == [2]
   expect report.canceled.map(entry => closeness(entry.run)) == [:short_by(1), :endless(10)]
-  expect report.still_running.map(((place, run)) => (place, run.age)) == [(3, 480)]
+  expect report.still_running.map(entry => (entry.place, entry.run.age)) == [(3, 480)]
 }
 
 test "the idler never gets past a loop, and the seer gets past them all" {
@@ -43,7 +43,7 @@ test "a job that's still on show at dawn is reported as finished, and not as run
   })
 
   expect report.finished.map(entry => (entry.minute, entry.place)) == [(479, 0)]
-  expect report.still_running.map(((place, _)) => place) == [1, 2, 3, 4, 5]
+  expect report.still_running.map(entry => entry.place) == [1, 2, 3, 4, 5]
 }
 
 test "the rank depends on the two rivals' scores" {

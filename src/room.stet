@@ -210,6 +210,7 @@ fn last_log_line(night: Night) -> Text {
   what = match entry.ending {
     :finished => "finished"
     :canceled => "was canceled"
+    :met_dawn => "met the dawn"
   }
 
   job = "{entry.run.job.kind.title} in cabinet {entry.place + 1}"
