@@ -19,12 +19,16 @@ pub fn random_night() -> NightNumber { 1 + Random.below(99_999) }
 // The night only passes in the room.
 pub type Screen = briefing | room | confirming_quit | morning(Report)
 
+// Which of the report's jobs is selected, counting from the top, and how many lines of the list
+// have scrolled out of sight.
+pub data ListPosition { selected: Size = 0, scroll: Size = 0 }
+
 pub data App {
   number: NightNumber,
   dealt: List<Job>,
   night: Night,
   screen: Screen = :briefing,
-  report_scroll: Size = 0,
+  report_position: ListPosition = ListPosition {},
   selected: Place = 0,
   speed: Speed = :steady,
   is_paused: Bool = false,

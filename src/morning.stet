@@ -1,25 +1,68 @@
-// Draws the morning report.
+// Draws the morning report, and moves the selection through its list.
 import extra/tui { Frame, Style }
+import ./app { ListPosition }
 import ./night { Entry, clock_time }
 import ./paint { amber, bright, green, ice, muted, plain, red }
 import ./report { Report, closeness }
 
 // The list of jobs scrolls in this part of the screen.
 const list_top = 8
-pub const list_rows = 14
+const list_rows = 14
 
 type Line = gap | heading(Text) | job(Entry)
 
-pub fn max_scroll(summary: Report) -> Size { max(lines(summary).size - list_rows, 0) }
+pub table Direction | step: Int {
+  up                | -1
+  down              | 1
+}
 
-pub fn draw(edit frame: Frame, summary: Report, night_number: Int, scroll: Size) {
+pub fn one_job_on(summary: Report, position: ListPosition, direction: Direction) -> ListPosition {
+  next_position(lines(summary), position, direction)
+}
+
+// Moves the selection by a screenful of jobs, or fewer if a line would scroll past unseen.
+pub fn one_page_on(summary: Report, position: ListPosition, direction: Direction) -> ListPosition {
+  list = lines(summary)
+  var reached = position
+  for _ in 0..list_rows {
+    next = next_position(list, reached, direction)
+    if (next.scroll - position.scroll).abs() > list_rows { break }
+    reached = next
+  }
+
+  reached
+}
+
+// Moves the selection by one job, and scrolls no further than it has to.
+fn next_position(list: [Line], position: ListPosition, direction: Direction) -> ListPosition {
+  jobs = job_line_numbers(list)
+  selected = position.selected + direction.step
+  if not (0 <= selected < jobs.size) { return position }
+
+  // The headings around the job come into view too, or those at the list's ends never would.
+  first = if selected == 0 { 0 } else { jobs[selected - 1] + 1 }
+  end = jobs.get(selected + 1) else list.size
+  ListPosition { selected, scroll: position.scroll.clamp(end - list_rows, first) }
+}
+
+fn job_line_numbers(list: [Line]) -> List<Size> {
+  var numbers = List<Size>()
+  for number, line in list {
+    if line is :job(_) { numbers.push(number) }
+  }
+
+  numbers
+}
+
+pub fn draw(edit frame: Frame, summary: Report, night_number: Int, position: ListPosition) {
   frame.put(1, 0, "MORNING REPORT", amber)
   frame.append("  night {night_number}", muted)
   draw_scores(edit frame, summary)
   frame.put(1, 6, "Your rating: ", plain)
   frame.append(summary.rank().title, bright)
 
-  remaining = lines(summary)[scroll..]
+  list = lines(summary)
+  remaining = list[position.scroll..]
   for at, line in remaining.first_items(list_rows) {
     match line {
       :gap => {}
@@ -28,11 +71,15 @@ pub fn draw(edit frame: Frame, summary: Report, night_number: Int, scroll: Size)
     }
   }
 
+  if job_line_numbers(list).get(position.selected) is some(number) {
+    frame.put(1, list_top + number - position.scroll, ">", amber)
+  }
+
   if remaining.size > list_rows {
     frame.put(3, list_top + list_rows, "↓ {remaining.size - list_rows} more", muted)
   }
 
-  paint.key_help(edit frame, 23, [("↑ ↓", "scroll"), ("n", "another night"), ("q", "quit")])
+  paint.key_help(edit frame, 23, [("↑ ↓", "choose"), ("n", "another night"), ("q", "quit")])
 }
 
 fn draw_scores(edit frame: Frame, summary: Report) {

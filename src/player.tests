@@ -48,3 +48,15 @@ pub fn Player.wait_for_morning(edit self) {
   while @app.night.minute < 479 { @app.pass_minute() }
   @wait(1s)
 }
+
+// The report's line that has the mark, without the mark or its bar.
+pub fn Player.selected_job(edit self) -> Text {
+  marked =
+    @screen().lines().filter(line => line.starts_with(" > ")).map(line => words_of(line[3..]))
+  [only] = marked else panic("{marked.size} lines have the mark")
+  only
+}
+
+fn words_of(line: Str) -> Text {
+  line.words().filter(word => not word.starts_with("━") and not word.starts_with("─")).join(" ")
+}

@@ -1,7 +1,7 @@
 // Which screen is shown, and what each key does there.
 import extra/term_ui as ui
-import extra/tui { Frame, Key }
-import ./app { App, random_night }
+import extra/tui { Frame }
+import ./app { App, ListPosition, random_night }
 import ./briefing
 import ./morning
 import ./paint
@@ -91,18 +91,18 @@ fn run_clock(edit app: App) {
 }
 
 fn show_morning(edit app: App, summary: Report) {
-  centered((edit frame) => morning.draw(edit frame, summary, app.number, app.report_scroll))
-  page = morning.list_rows
-  scrolling: [(Key, Int); 4] = [(:up, -1), (:down, 1), (:page_up, -page), (:page_down, page)]
-  for (key, lines) in scrolling {
-    if ui.is_pressed(key) {
-      app.report_scroll = (app.report_scroll + lines).clamp(0, morning.max_scroll(summary))
-    }
-  }
-
+  centered((edit frame) => morning.draw(edit frame, summary, app.number, app.report_position))
+  list_keys(edit app.report_position, summary)
   if ui.is_pressed(:char('n')) {
     app = App { ..App.new(random_night()), screen: :room, speed: app.speed }
   }
 
   if ui.is_pressed(:char('q')) { ui.quit() }
+}
+
+fn list_keys(edit position: ListPosition, summary: Report) {
+  if ui.is_pressed(:up) { position = morning.one_job_on(summary, position, :up) }
+  if ui.is_pressed(:down) { position = morning.one_job_on(summary, position, :down) }
+  if ui.is_pressed(:page_up) { position = morning.one_page_on(summary, position, :up) }
+  if ui.is_pressed(:page_down) { position = morning.one_page_on(summary, position, :down) }
 }

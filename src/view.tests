@@ -213,7 +213,7 @@ test "the morning report scores the night, and shows how close each canceled job
     Your rating: Worse than an empty chair
 
     Canceled, closest first: 3 jobs
-    22:39  3 PAYROLL  ran  39 min  ━━━━━━━━━━━━━━━━━━━─  1 min from finishing
+    > 22:39  3 PAYROLL  ran  39 min  ━━━━━━━━━━━━━━━━━━━─  1 min from finishing
     22:30  2 PAYROLL  ran  30 min  ━━━━━━━━━━──────────  30 min from finishing
     22:30  1 CIPHER   ran  30 min  would never finish: a loop of 20 min
 
@@ -240,9 +240,7 @@ test "the report gives each rival's own score" {
 }
 
 test "every canceled job can be scrolled to, even if the whole queue was canceled" {
-  var player = playing(List.filled_by(60, i => working(i + 1)))
-  player.press("1" + "x".repeat(60) + "2x3x4x5x6x")
-  player.wait_for_morning()
+  var player = all_canceled(60)
   first_page = player.screen()
   var seen = copy first_page
   for _ in 0..5 {
@@ -252,8 +250,76 @@ test "every canceled job can be scrolled to, even if the whole queue was cancele
 
   for minutes in 1..=60 { expect seen.contains(" {minutes} min from finishing") }
   expect first_page.contains("↓ 51 more") and player.screen().contains("Finished: 0 jobs")
-  player.press(page_up.repeat(4) + down + up + up)
+  player.press(page_up.repeat(5) + down + up + up)
   expect player.screen() == first_page
+}
+
+// A report whose job n, counting from 1, is n minutes from finishing. Its other sections are empty.
+fn all_canceled(count: Size) -> Player {
+  var player = playing(List.filled_by(count, i => working(i + 1)))
+  player.press("1" + "x".repeat(count) + "2x3x4x5x6x")
+  player.wait_for_morning()
+  player
+}
+
+test "the selection moves by a job or by a screen, and stops at the ends" {
+  (keys, job) = each(
+    ("", 1),
+    (up, 1),
+    (page_up, 1),
+    (down.repeat(3) + up, 3),
+    (page_down, 15),
+    (page_down.repeat(2) + page_up, 15),
+    (down + page_up, 1),
+    (page_down.repeat(9), 40),
+    (page_down.repeat(9) + down + up, 39),
+  )
+  var player = all_canceled(40)
+  player.press(keys)
+  expect player.selected_job().ends_with(" {job} min from finishing")
+}
+
+test "the list only scrolls when the selection would leave the screen" {
+  var player = all_canceled(40)
+  player.press(down.repeat(12))
+  expect player.screen().lines()[8].contains("Canceled, closest first")
+  player.press(down + up.repeat(12))
+  expect player.screen().lines()[8].contains(" 1 min from finishing")
+  player.press(up)
+  expect player.screen().lines()[8].contains("Canceled, closest first")
+}
+
+test "paging shows every job, wherever the list's headings fall" {
+  count = each(20..36)
+  var player = all_canceled(count)
+  for key in [page_down, page_up] {
+    var seen = player.screen()
+    for _ in 0..4 {
+      player.press(key)
+      seen.add(player.screen())
+    }
+
+    for minutes in 1..=count { expect seen.contains(" {minutes} min from finishing") }
+  }
+}
+
+test "all 96 jobs can be selected in turn, with the selection in view" {
+  var player = playing(dealer.deal(1)), plain = PlainNight.new(dealer.deal(1))
+  for place in 0..6 {
+    player.follow(edit plain, :choose(place))
+    while plain.cabinets[place] is not none { player.follow(edit plain, :cancel) }
+  }
+
+  expect plain.canceled.size == 96
+  player.compare_reports(edit plain)
+}
+
+test "a report with no jobs has nothing to select" {
+  var player = playing([])
+  player.wait_for_morning()
+  before = player.screen()
+  player.press(down + page_down + up + page_up)
+  expect player.screen() == before and not before.contains(">")
 }
 
 test "after dawn the room's keys do nothing, and n starts another night" {
@@ -384,25 +450,16 @@ fn Player.compare_reports(edit self, edit plain: PlainNight) {
   @wait_for_morning()
   expect @screen().lines()[2].words().get(4) == "{plain.score}"
 
-  var listed = List<Text>()
-  loop {
-    lines = @screen()
-      .lines()
-      .map(
-        line => line.words()
-          .filter(word => not word.starts_with("━") and not word.starts_with("─"))
-          .join(" ")
-      )
-    if not lines[22].contains("more") {
-      listed.extend(lines[8..22])
-      break
-    }
-
-    listed.push(lines[8])
-    @press(down)
+  jobs = plain.report()
+  for at, line in jobs {
+    if at > 0 { @press(down) }
+    expect @selected_job() == line
   }
 
-  expect listed.filter(line => line.contains(" ran ")) == plain.report()
+  // No other job follows the last.
+  last_page = @screen()
+  @press(down)
+  expect @screen() == last_page and not last_page.contains("more")
 }
 
 test "a dealt night agrees with a plain version, whatever is pressed" (number: u16, moves: Moves) {
