@@ -8,11 +8,17 @@ const unloading_minutes = 3
 // The lamps as they were when the job had run for `age` minutes.
 pub data FrozenCopy { lamps: Lamps, age: Size }
 
+// What the copy has done for one job, in the job's own minutes. This outlasts the copy.
+pub data CopyHistory {
+  last_frozen_at: Size? = none,
+  // When the lamps first came back to a frozen copy, and so the job got its mark.
+  matched_at: Size? = none,
+}
+
 pub type Cabinet {
   pub readonly run: Run,
   pub readonly frozen: FrozenCopy? = none,
-  // Whether the lamps have ever come back to a frozen copy. This outlasts the copy.
-  pub readonly has_repeated: Bool = false,
+  pub readonly copy_history: CopyHistory = CopyHistory {},
   pub readonly is_dimmed: [Bool; row_count] = [false; row_count],
   pub readonly minutes_unloading: Size = 0,
 }
@@ -21,21 +27,27 @@ pub type Cabinet {
   // The copy is a pattern that this job really showed.
   claim if @frozen is some(frozen) {
     frozen.age <= @run.age
+      and @copy_history.last_frozen_at == frozen.age
       and frozen.lamps == lamps_after(@run.job.program, @run.job.start, frozen.age)
   }
   // A working job is never called a loop.
-  claim if @has_repeated { @run.job.fate is :loops(_, _) }
+  claim if @copy_history.matched_at is not none { @run.job.fate is :loops(_, _) }
   // No repeat of the copy is missed.
-  claim if @frozen is some(frozen) and not @has_repeated {
+  claim if @frozen is some(frozen) and @copy_history.matched_at is none {
     every age in frozen.age + 1..@run.age + 1 {
       lamps_after(@run.job.program, @run.job.start, age) != frozen.lamps
     }
   }
   // The mark appears only when every lamp matches the copy, so it can't give a fate away sooner.
-  // Once it's there, it stays.
+  // Once it's there, it stays, and keeps the minute of that first match.
   claim every method {
-    @has_repeated
-      == (old @has_repeated or (@run.age > old @run.age and @frozen?.lamps == @run.lamps))
+    if (old @copy_history).matched_at is none
+        and @run.age > old @run.age
+        and @frozen?.lamps == @run.lamps {
+      @copy_history.matched_at == @run.age
+    } else {
+      @copy_history.matched_at == (old @copy_history).matched_at
+    }
   }
 
 pub fn Cabinet.new(take job: Job) -> Cabinet { Cabinet { run: Run.new(job) } }
@@ -45,6 +57,8 @@ pub fn Cabinet.is_running(self) -> Bool {
 
   not @run.has_finished()
 }
+
+pub fn Cabinet.has_repeated(self) -> Bool { @copy_history.matched_at is not none }
 
 pub fn Cabinet.is_unloaded(self) -> Bool {
   not @is_running() and @minutes_unloading >= unloading_minutes
@@ -66,9 +80,9 @@ pub fn Cabinet.advance(edit self) -> Bool {
   }
 
   @run.step()
-  if @frozen is some(frozen) and frozen.lamps == @run.lamps {
+  if @frozen is some(frozen) and frozen.lamps == @run.lamps and not @has_repeated() {
     proof machine.repeat_means_endless(@run.job.program, @run.job.start, frozen.age, @run.age)
-    @has_repeated = true
+    @copy_history.matched_at = @run.age
   }
 
   @run.has_finished()
@@ -78,6 +92,7 @@ pub fn Cabinet.freeze(edit self) {
   claim @run == old @run and @frozen == FrozenCopy { lamps: @run.lamps, age: @run.age }
 
   @frozen = FrozenCopy { lamps: @run.lamps, age: @run.age }
+  @copy_history.last_frozen_at = @run.age
 }
 
 pub fn Cabinet.discard_copy(edit self) { @frozen = none }

@@ -37,9 +37,9 @@ test "a copy that's frozen after a job's first hour catches any loop, in 18 to 7
     for _ in 0..60 { _ = cabinet.advance() }
     cabinet.freeze()
     for _ in 0..17 { _ = cabinet.advance() }
-    expect not cabinet.has_repeated
+    expect not cabinet.has_repeated()
     for _ in 17..72 { _ = cabinet.advance() }
-    expect cabinet.has_repeated
+    expect cabinet.has_repeated()
   }
 }
 

@@ -1,5 +1,5 @@
 // The rules of a night: six cabinets, a queue of jobs, and a log of those that have left.
-import ./cabinet { Cabinet }
+import ./cabinet { Cabinet, CopyHistory }
 import ./job { Job, Run }
 import ./machine { Row }
 
@@ -12,7 +12,11 @@ pub type Minute = Int where 0 <= it <= night_minutes
 pub type Ending = finished | canceled | met_dawn
 
 // A job as it was when it ended.
-pub data Entry { minute: Minute, place: Place, run: Run, ending: Ending }
+pub data Entry { minute: Minute, place: Place, run: Run, copy_history: CopyHistory, ending: Ending }
+
+pub fn Entry.new(minute: Minute, place: Place, cabinet: Cabinet, ending: Ending) -> Entry {
+  Entry { minute, place, run: cabinet.run, copy_history: cabinet.copy_history, ending }
+}
 
 pub type Night {
   pub readonly minute: Minute = 0,
@@ -82,7 +86,7 @@ spec fn has_just_admitted(occupant: Cabinet?, job: Job?) -> Bool {
   job == cabinet.run.job
     and cabinet.run.age == 0
     and cabinet.frozen is none
-    and not cabinet.has_repeated
+    and cabinet.copy_history == CopyHistory { last_frozen_at: none, matched_at: none }
     and every row: Row { not cabinet.is_dimmed[row] }
 }
 
@@ -111,7 +115,7 @@ spec fn has_run_on(before: Cabinet?, after: Cabinet?) -> Bool {
     and later.minutes_unloading == 0
     and later.frozen == earlier.frozen
     and later.is_dimmed == earlier.is_dimmed
-    and later.has_repeated == (earlier.has_repeated or earlier.frozen?.lamps == later.run.lamps)
+    and later.has_repeated() == (earlier.has_repeated() or earlier.frozen?.lamps == later.run.lamps)
 }
 
 // Whether a finished job that wasn't leaving has been on show a minute longer, and is otherwise
@@ -174,7 +178,7 @@ fn Night.advance_cabinet(edit self, place: Place) {
   edit cabinet = @cabinets[place] else return
   if cabinet.advance() {
     @score += cabinet.run.age
-    @log.push(Entry { minute: @minute, place, run: cabinet.run, ending: :finished })
+    @log.push(Entry.new(@minute, place, cabinet, :finished))
   } else if cabinet.is_unloaded() {
     @cabinets[place] = admit_next(edit @queue)
   }
@@ -186,7 +190,16 @@ pub fn Night.cancel(edit self, place: Place) {
 
   claim @score == old @score and @minute == old @minute
   claim if (old @cabinets)[place] is some(before) and before.is_running() {
-    @log == old @log + [Entry { minute: @minute, place, run: before.run, ending: :canceled }]
+    @log
+        == old @log + [
+          Entry {
+            minute: @minute,
+            place,
+            run: before.run,
+            copy_history: before.copy_history,
+            ending: :canceled,
+          },
+        ]
       and has_just_admitted(@cabinets[place], (old @queue).first())
       and @queue == without_first(old @queue, 1)
   } else {
@@ -197,7 +210,7 @@ pub fn Night.cancel(edit self, place: Place) {
 
   cabinet = @cabinets[place] else return
   if not cabinet.is_running() { return }
-  @log.push(Entry { minute: @minute, place, run: cabinet.run, ending: :canceled })
+  @log.push(Entry.new(@minute, place, cabinet, :canceled))
   @cabinets[place] = admit_next(edit @queue)
 }
 
@@ -255,7 +268,8 @@ spec fn has_same_work(night: Night, other: Night) -> Bool {
     and every place: Place {
       night.cabinets[place]?.run == other.cabinets[place]?.run
         and night.cabinets[place]?.minutes_unloading == other.cabinets[place]?.minutes_unloading
-        and night.cabinets[place]?.has_repeated == other.cabinets[place]?.has_repeated
+        and night.cabinets[place]?.copy_history.matched_at
+          == other.cabinets[place]?.copy_history.matched_at
     }
 }
 

@@ -78,7 +78,7 @@ test "no job is lost or run twice, and no minute is paid twice" (moves: List<(Pl
   expect night.score <= cabinet_count * night.minute
 }
 
-fn Night.has_repeated(self, place: Place) -> Bool { @cabinets[place]?.has_repeated == true }
+fn Night.has_repeated(self, place: Place) -> Bool { @cabinets[place]?.has_repeated() == true }
 
 fn Night.copy_count(self) -> Size { @cabinets.count(cabinet => cabinet?.frozen is not none) }
 
@@ -118,4 +118,24 @@ test "the copy isn't given up for a cabinet that has nothing running" {
   night.freeze(0)
   night.freeze(each(1, 2))
   expect night.cabinets[0]?.frozen is not none and night.copy_count() == 1
+}
+
+test "a canceled job's entry has its last freeze and its first match, in the job's own minutes" {
+  var night = Night.new(List.filled(7, looping(9)))
+  night.freeze(0)
+  night.wait(100)
+  night.cancel(0)
+  night.wait(2)
+  night.freeze(0)
+  night.wait(25)
+  night.freeze(0)
+  night.wait(15)
+  night.freeze(1)
+  night.cancel(0)
+  night.cancel(2)
+  expect night.log.map(entry => entry.copy_history) == [
+    CopyHistory { last_frozen_at: 0, matched_at: none },
+    CopyHistory { last_frozen_at: 27, matched_at: 12 },
+    CopyHistory { last_frozen_at: none, matched_at: none },
+  ]
 }

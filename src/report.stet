@@ -48,12 +48,7 @@ pub fn Report.new(played: Night, jobs: [Job]) -> Report {
   var still_running = List<Entry>()
   for place, occupant in played.cabinets {
     if occupant is some(cabinet) and cabinet.is_running() {
-      still_running.push(Entry {
-        minute: played.minute,
-        place,
-        run: cabinet.run,
-        ending: :met_dawn,
-      })
+      still_running.push(Entry.new(played.minute, place, cabinet, :met_dawn))
     }
   }
 

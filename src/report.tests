@@ -1,3 +1,4 @@
+import ./cabinet { CopyHistory }
 import ./dealer
 import ./samples { looping, working }
 
@@ -44,6 +45,15 @@ test "a job that's still on show at dawn is reported as finished, and not as run
 
   expect report.finished.map(entry => (entry.minute, entry.place)) == [(479, 0)]
   expect report.still_running.map(entry => entry.place) == [1, 2, 3, 4, 5]
+}
+
+test "a job that meets the dawn keeps its copy's history, even a match on the stroke of six" {
+  report = report_of([looping(9)], (edit played) => {
+    if played.minute == 470 { played.freeze(0) }
+  })
+
+  expect report.still_running.map(entry => entry.copy_history)
+    == [CopyHistory { last_frozen_at: 470, matched_at: 480 }]
 }
 
 test "the rank depends on the two rivals' scores" {

@@ -107,7 +107,7 @@ fn cabinet_panel(occupant: Cabinet?, place: Place, is_selected: Bool) -> Frame {
   if cabinet.frozen is some(frozen) { mark_matching_rows(edit panel, frozen.lamps, run.lamps) }
   if not cabinet.is_running() {
     panel.put(2, 7, "FINISHED +{run.age}", green)
-  } else if cabinet.has_repeated {
+  } else if cabinet.has_repeated() {
     panel.put(2, 7, "REPEATS FOREVER", red)
   } else {
     panel.put(2, 7, "ran {run.age} min", muted)
@@ -136,7 +136,7 @@ fn copy_panel(night: Night) -> Frame {
   draw_lamps(edit panel, frozen.lamps, cabinet.is_dimmed, ice)
   mark_matching_rows(edit panel, frozen.lamps, cabinet.run.lamps)
   panel.put(2, 6, "{cabinet.minutes_occupied() - frozen.age} min ago", plain)
-  if cabinet.has_repeated {
+  if cabinet.has_repeated() {
     panel.put(2, 7, "job has repeated", red)
   } else {
     panel.put(2, 7, "no repeat yet", muted)
