@@ -2,6 +2,7 @@
 import ./dealer
 import ./job { Job }
 import ./night { Night, Place, cabinet_count }
+import ./replay { Replay }
 import ./report { Report }
 
 pub type NightNumber = Int where it >= 1
@@ -29,6 +30,8 @@ pub data App {
   night: Night,
   screen: Screen = :briefing,
   report_position: ListPosition = ListPosition {},
+  // While this is open, it's shown in place of the morning report.
+  replay: Replay? = none,
   selected: Place = 0,
   speed: Speed = :steady,
   is_paused: Bool = false,

@@ -1,4 +1,4 @@
-// Reads the room as a player would. This shares nothing with the code that draws it.
+// Reads the room or a replay as a player would. This shares nothing with the code that draws it.
 import extra/tui { Frame, Style }
 import ./machine { Lamps }
 
@@ -13,10 +13,12 @@ pub fn copy_in(frame: Frame) -> Panel { panel_at(frame, 3, 0) }
 
 pub fn queue_in(frame: Frame) -> Panel { panel_at(frame, 3, 1) }
 
-fn panel_at(frame: Frame, across: Size, level: Size) -> Panel {
+pub fn replayed_job(frame: Frame) -> Panel { panel_at(frame, 0, 0, width: 23) }
+
+fn panel_at(frame: Frame, across: Size, level: Size, width: Size = 20) -> Panel {
   lines = frame.runs()[2 + 9 * level..9 + 9 * level].map(runs => {
     cells = runs.flat_map(run => run.text.char_list().map(char => Cell { char, style: run.style }))
-    copy cells[20 * across + 1..20 * across + 19]
+    copy cells[20 * across + 1..20 * across + width - 1]
   })
 
   Panel { lines }

@@ -16,6 +16,11 @@ pub table Direction | step: Int {
   down              | 1
 }
 
+pub fn selected_entry(summary: Report, position: ListPosition) -> Entry? {
+  entries = lines(summary).filter_map(line => if line is :job(entry) { entry } else { none })
+  entries.get(position.selected)
+}
+
 pub fn one_job_on(summary: Report, position: ListPosition, direction: Direction) -> ListPosition {
   next_position(lines(summary), position, direction)
 }
@@ -79,7 +84,12 @@ pub fn draw(edit frame: Frame, summary: Report, night_number: Int, position: Lis
     frame.put(3, list_top + list_rows, "↓ {remaining.size - list_rows} more", muted)
   }
 
-  paint.key_help(edit frame, 23, [("↑ ↓", "choose"), ("n", "another night"), ("q", "quit")])
+  paint.key_help(edit frame, 23, [
+    ("↑ ↓", "choose"),
+    ("Enter", "replay"),
+    ("n", "another night"),
+    ("q", "quit"),
+  ])
 }
 
 fn draw_scores(edit frame: Frame, summary: Report) {

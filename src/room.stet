@@ -24,7 +24,7 @@ pub fn draw(edit frame: Frame, app: App) {
   put_cabinets(edit frame, cabinet_panels(night, app.selected))
   put_panel(edit frame, cabinets_across, 0, copy_panel(night))
   put_panel(edit frame, cabinets_across, 1, queue_panel(night.queue.map(job => job.kind)))
-  draw_advice(edit frame, night.cabinets[app.selected]?.run.job.kind)
+  draw_advice(edit frame, 19, night.cabinets[app.selected]?.run.job.kind)
   frame.put(1, 20, last_log_line(night), muted)
   if app.screen is :confirming_quit {
     draw_quit_question(edit frame)
@@ -33,9 +33,9 @@ pub fn draw(edit frame: Frame, app: App) {
   }
 }
 
-fn draw_advice(edit frame: Frame, chosen: Kind?) {
+pub fn draw_advice(edit frame: Frame, row: Int, chosen: Kind?) {
   kind = chosen else return
-  frame.put(1, 19, "{kind.title}: ", bright)
+  frame.put(1, row, "{kind.title}: ", bright)
   frame.append(kind.advice, plain)
 }
 
@@ -117,7 +117,7 @@ fn cabinet_panel(occupant: Cabinet?, place: Place, is_selected: Bool) -> Frame {
   panel
 }
 
-fn draw_row_letters(edit panel: Frame, goal: Goal?) {
+pub fn draw_row_letters(edit panel: Frame, goal: Goal?) {
   for row, letter in row_letters {
     is_watched = goal is some(wanted) and is_in_goal(wanted, row)
     panel.put(2, 1 + row, letter, if is_watched { bright } else { muted })
@@ -163,7 +163,7 @@ fn mark_matching_rows(edit panel: Frame, frozen: Lamps, live: Lamps) {
 
 // A counter's highest bit is on the left. A dimmed row has smaller lamps, so that it looks dim even
 // without colors, and can still be read.
-fn draw_lamps(edit panel: Frame, lamps: Lamps, is_dimmed: [Bool], lit_style: Style) {
+pub fn draw_lamps(edit panel: Frame, lamps: Lamps, is_dimmed: [Bool], lit_style: Style) {
   for row, counter in lamps {
     for lamp in 0..lamps_per_row {
       is_lit = (counter >> (lamps_per_row - 1 - lamp)) % 2 == 1
@@ -186,7 +186,7 @@ fn is_in_goal(goal: Goal, row: Row) -> Bool {
   }
 }
 
-fn goal_text(goal: Goal) -> Text {
+pub fn goal_text(goal: Goal) -> Text {
   match goal {
     :dark(row) => "until {row_letters[row]} is dark"
     :full(row) => "until {row_letters[row]} is full"

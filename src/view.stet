@@ -1,10 +1,12 @@
 // Which screen is shown, and what each key does there.
 import extra/term_ui as ui
-import extra/tui { Frame }
+import extra/tui { Frame, Key }
 import ./app { App, ListPosition, random_night }
 import ./briefing
 import ./morning
 import ./paint
+import ./replay { Replay }
+import ./replay_screen
 import ./report { Report }
 import ./room
 
@@ -17,6 +19,7 @@ pub fn show(edit app: App) {
       :briefing => show_briefing(edit app)
       :room => show_room(edit app)
       :confirming_quit => show_quit_question(edit app)
+      :morning(_) if app.replay is not none => show_replay(edit app.replay)
       :morning(summary) => show_morning(edit app, summary)
     }
   })
@@ -93,6 +96,10 @@ fn run_clock(edit app: App) {
 fn show_morning(edit app: App, summary: Report) {
   centered((edit frame) => morning.draw(edit frame, summary, app.number, app.report_position))
   list_keys(edit app.report_position, summary)
+  if ui.is_pressed(:enter) and morning.selected_entry(summary, app.report_position) is some(entry) {
+    app.replay = Replay.new(entry)
+  }
+
   if ui.is_pressed(:char('n')) {
     app = App { ..App.new(random_night()), screen: :room, speed: app.speed }
   }
@@ -105,4 +112,18 @@ fn list_keys(edit position: ListPosition, summary: Report) {
   if ui.is_pressed(:down) { position = morning.one_job_on(summary, position, :down) }
   if ui.is_pressed(:page_up) { position = morning.one_page_on(summary, position, :up) }
   if ui.is_pressed(:page_down) { position = morning.one_page_on(summary, position, :down) }
+}
+
+// This is given the replay alone, so that no key can change the report or the room.
+fn show_replay(edit open: Replay?) {
+  edit replay = open else return
+  centered((edit frame) => replay_screen.draw(edit frame, replay))
+  steps: [(Key, Int); 4] = [(:left, -1), (:right, 1), (:page_up, -10), (:page_down, 10)]
+  for (key, minutes) in steps {
+    if ui.is_pressed(key) { replay.go_to(replay.minute + minutes) }
+  }
+
+  if ui.is_pressed(:home) { replay.go_to(0) }
+  if ui.is_pressed(:end) { replay.go_to(replay.last_minute()) }
+  if ui.is_pressed(:escape) or ui.is_pressed(:char('q')) { open = none }
 }

@@ -3,7 +3,7 @@ import ./eyes { cabinet_at, copy_in, queue_in }
 import ./kinds { Kind }
 import ./night { Night, Place }
 import ./plain_night { PlainNight }
-import ./player { Player, down, left, page_down, page_up, playing, right, up }
+import ./player { Player, down, enter, left, page_down, page_up, playing, right, up }
 import ./samples { counting_to, looping, working }
 
 // Returns the characters of a panel, which is counted from the top left.
@@ -318,7 +318,7 @@ test "a report with no jobs has nothing to select" {
   var player = playing([])
   player.wait_for_morning()
   before = player.screen()
-  player.press(down + page_down + up + page_up)
+  player.press(down + page_down + up + page_up + enter)
   expect player.screen() == before and not before.contains(">")
 }
 

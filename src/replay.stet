@@ -1,0 +1,44 @@
+// A job from the morning report, run again so that the player can study it. Every minute here is
+// the job's own, counted from 0 at its admission.
+import ./job { Run }
+import ./machine { Lamps }
+import ./night { Entry }
+
+pub type Replay {
+  pub readonly entry: Entry,
+  // The lamps in every minute, since the machine can't step backwards.
+  history: List<Lamps>,
+  pub readonly minute: Size,
+}
+
+pub fn Replay.new(take entry: Entry) -> Replay {
+  job = entry.run.job
+  var history = List<Lamps>(), lamps = job.start
+  for _ in 0..last_minute_of(entry.run) + 1 {
+    history.push(lamps)
+    lamps = job.program.step(lamps)
+  }
+
+  Replay { minute: entry.run.age, entry, history }
+}
+
+// A loop's replay has its first repeat, and one whole loop after the minute that it opens at.
+fn last_minute_of(run: Run) -> Size {
+  match run.job.fate {
+    :finishes(length) => length
+    :loops(lead_in, period) => max(lead_in, run.age) + period
+  }
+}
+
+pub fn Replay.last_minute(self) -> Size { @history.size - 1 }
+
+pub fn Replay.lamps_at(self, minute: Size) -> Lamps {
+  require minute <= @last_minute()
+
+  @history[minute]
+}
+
+pub fn Replay.shows_finish(self) -> Bool { @entry.run.job.fate == :finishes(@minute) }
+
+// Goes to that minute, or to the nearer end.
+pub fn Replay.go_to(edit self, minute: Int) { @minute = minute.clamp(0, @last_minute()) }

@@ -1,0 +1,139 @@
+// Opens replays from the report, and reads them from the screen.
+import ./dealer
+import ./eyes { replayed_job }
+import ./kinds { Kind }
+import ./machine { Lamps }
+import ./player {
+  Player, down, end, enter, escape, home, left, page_down, page_up, playing, right, up,
+}
+import ./samples { looping, working }
+
+// Plays night 1 until dawn. Each move has the minute of the night, and the keys to press then.
+fn night_one(moves: [(Int, Str)]) -> Player {
+  var player = playing(dealer.deal(1))
+  for (minute, keys) in moves {
+    while player.app.night.minute < minute { player.app.pass_minute() }
+    player.press(keys)
+  }
+
+  player.wait_for_morning()
+  player
+}
+
+// Opens the first job whose line in the report starts like this.
+fn Player.open(edit self, start: Str) {
+  for _ in 0..96 {
+    if @selected_job().starts_with(start) { return @press(enter) }
+    @press(down)
+  }
+
+  panic("the report has no {start}")
+}
+
+fn Player.header(edit self) -> List<Text> { @screen().lines()[0].words().map(word => copy word) }
+
+fn Player.minute(edit self) -> Int? { @header()[2].to_int() }
+
+fn Player.lamps(edit self) -> Lamps? { replayed_job(@frame()).lamps() }
+
+fn Player.status(edit self) -> Text { replayed_job(@frame()).line(6) }
+
+test "case 1: a loop that met the dawn" {
+  var player = night_one([])
+  player.press(up)
+  expect player.selected_job().starts_with("06:00 1 BACKUP")
+  player.press(enter)
+  at_dawn: Lamps = [0b000101, 0b000001, 0b111011, 0b010001, 0b000001]
+  expect player.minute() == 305 and player.lamps() == at_dawn
+  player.press(end)
+  expect player.minute() == 333 and player.lamps() == at_dawn
+  player.press(home)
+  expect player.minute() == 0
+  expect player.lamps() == [0b000001, 0b000001, 0b101100, 0b100001, 0b000000]
+  player.press(left)
+  expect player.minute() == 0
+  player.press(escape)
+  player.press(down.repeat(6))
+  expect player.selected_job().starts_with("22:54 4 CIPHER")
+}
+
+test "case 2: a working job that was canceled" {
+  var player = night_one([(50, "4x")])
+  player.open("22:50 4 CIPHER")
+  expect player.minute() == 50
+  expect player.lamps() == [0b000010, 0b000111, 0b000010, 0b001100, 0b011001]
+  player.press(end)
+  expect player.minute() == 54 and player.status() == "would have finished"
+  expect player.lamps() == [0b000110, 0b111110, 0b000000, 0b000000, 0b110011]
+  player.press(right)
+  expect player.minute() == 54
+  player.press(escape)
+  expect player.screen().lines()[2].words().get(4) == "548"
+  expect player.selected_job() == "22:50 4 CIPHER ran 50 min 4 min from finishing"
+}
+
+test "case 5: a canceled loop runs on for one whole loop" {
+  var player = night_one([(72, "6x")])
+  player.open("23:12 6 PAYROLL")
+  expect player.minute() == 72
+  for minute in [82, 92, 96] {
+    player.press(page_down)
+    expect player.minute() == minute
+  }
+}
+
+test "case 6: a dimmed job that was canceled before its loop began" {
+  var player = night_one([(0, "5bx")])
+  player.open("22:00 5 SEATING")
+  expect player.minute() == 0 and replayed_job(player.frame()).dimmed_rows() == ""
+  player.press(end)
+  repeated: Lamps = [0b100000, 0b111011, 0b011001, 0b000000, 0b000101]
+  expect player.minute() == 112 and player.lamps() == repeated
+  player.press(page_up.repeat(6))
+  expect player.minute() == 52 and player.lamps() == repeated
+}
+
+test "case 7: a job that finished at dawn" {
+  var player = night_one([(368, "5x")])
+  player.open("06:00 5 CIPHER ran 112 min earned 112")
+  expect player.minute() == 112 and player.status() == "FINISHED +112"
+  expect player.lamps() == [0b100110, 0b000000, 0b000000, 0b110100, 0b111111]
+}
+
+test "case 8: every job was canceled at once" {
+  var player = night_one([(0, "x".repeat(91) + "2x3x4x5x6x")])
+  for _ in 0..96 {
+    report = player.screen()
+    player.press(enter)
+    replay = player.screen()
+    expect player.minute() == 0
+    player.press("nx")
+    expect player.screen() == replay
+    player.press("q")
+    expect player.screen() == report and not player.session.has_quit()
+    player.press(down)
+  }
+}
+
+test "a finish after dawn would have happened, and only its own minute says so" {
+  var player = playing(List.filled(6, looping(9)) + [working(11)])
+  while player.app.night.minute < 470 { player.app.pass_minute() }
+  player.press("x")
+  player.wait_for_morning()
+  player.open("06:00 1 PAYROLL")
+  expect player.minute() == 10 and player.status() == "minute 10"
+  player.press(page_down)
+  expect player.minute() == 11 and player.status() == "would have finished"
+}
+
+test "a replay shows its job's kind, goal and advice" {
+  kind = each(Kind.all)
+  job = dealer.deal(1).first_where(dealt => dealt.kind == kind) else panic("none was dealt")
+  var player = playing([job])
+  goal = eyes.cabinet_at(player.frame(), 0).line(5)
+  player.wait_for_morning()
+  player.press(enter)
+  lines = player.screen().lines().map(line => copy line.trim())
+  expect lines[1].starts_with("╭ 1 {kind.title} ─") and lines.has("{kind.title}: {kind.advice}")
+  expect replayed_job(player.frame()).line(5) == goal
+}
