@@ -4,15 +4,9 @@ import ./job { Job }
 import ./night { Night, Place, cabinet_count }
 import ./replay { Replay }
 import ./report { Report }
+import ./speed { Speed }
 
 pub type NightNumber = Int where it >= 1
-
-// `minute` is how long a minute of the night takes.
-pub table Speed | minute: Duration {
-  slow          | 1s
-  steady        | 500ms
-  fast          | 125ms
-}
 
 // A night that's picked at random has a number that's short enough to remember.
 pub fn random_night() -> NightNumber { 1 + Random.below(99_999) }
@@ -59,12 +53,4 @@ pub fn App.pass_minute(edit self) {
 // Going off one end of the room comes back at the other.
 pub fn App.move_selection(edit self, places: Int) {
   @selected = (@selected + places).floor_mod(cabinet_count)
-}
-
-pub fn App.speed_up(edit self) {
-  @speed = if @speed is :slow { :steady } else { :fast }
-}
-
-pub fn App.slow_down(edit self) {
-  @speed = if @speed is :fast { :steady } else { :slow }
 }

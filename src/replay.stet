@@ -3,15 +3,18 @@
 import ./job { Run }
 import ./machine { Lamps }
 import ./night { Entry }
+import ./speed { Speed }
 
 pub type Replay {
   pub readonly entry: Entry,
   // The lamps in every minute, since the machine can't step backwards.
   history: List<Lamps>,
   pub readonly minute: Size,
+  pub readonly is_playing: Bool = false,
+  pub speed: Speed,
 }
 
-pub fn Replay.new(take entry: Entry) -> Replay {
+pub fn Replay.new(take entry: Entry, speed: Speed) -> Replay {
   job = entry.run.job
   var history = List<Lamps>(), lamps = job.start
   for _ in 0..last_minute_of(entry.run) + 1 {
@@ -19,7 +22,7 @@ pub fn Replay.new(take entry: Entry) -> Replay {
     lamps = job.program.step(lamps)
   }
 
-  Replay { minute: entry.run.age, entry, history }
+  Replay { minute: entry.run.age, entry, history, speed }
 }
 
 // A loop's replay has its first repeat, and one whole loop after the minute that it opens at.
@@ -40,5 +43,18 @@ pub fn Replay.lamps_at(self, minute: Size) -> Lamps {
 
 pub fn Replay.shows_finish(self) -> Bool { @entry.run.job.fate == :finishes(@minute) }
 
-// Goes to that minute, or to the nearer end.
-pub fn Replay.go_to(edit self, minute: Int) { @minute = minute.clamp(0, @last_minute()) }
+// Pauses at that minute, or at the nearer end.
+pub fn Replay.go_to(edit self, minute: Int) {
+  @minute = minute.clamp(0, @last_minute())
+  @is_playing = false
+}
+
+// At the end, there's nothing left to play.
+pub fn Replay.toggle_play(edit self) { @is_playing = not @is_playing and @minute < @last_minute() }
+
+pub fn Replay.play_minute(edit self) {
+  require @is_playing
+
+  @minute += 1
+  @is_playing = @minute < @last_minute()
+}

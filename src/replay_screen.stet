@@ -18,6 +18,8 @@ fn draw_header(edit frame: Frame, replay: Replay) {
   frame.put(1, 0, "REPLAY", amber)
   frame.put(9, 0, "minute {replay.minute} of {replay.last_minute()}", bright)
   paint.bar(edit frame, 28, 0, 24, replay.minute, replay.last_minute(), plain)
+  frame.put(53, 0, replay.speed.name, muted)
+  if not replay.is_playing { frame.put(62, 0, "PAUSED", amber) }
 }
 
 fn job_panel(replay: Replay) -> Frame {
@@ -45,5 +47,9 @@ fn draw_keys(edit frame: Frame) {
     ("PgUp PgDn", "ten minutes"),
     ("Home End", "to either end"),
   ])
-  paint.key_help(edit frame, 23, [("Esc or q", "back to the report")])
+  paint.key_help(edit frame, 23, [
+    ("space", "play or pause"),
+    ("- +", "speed"),
+    ("Esc or q", "back to the report"),
+  ])
 }

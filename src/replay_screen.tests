@@ -34,6 +34,8 @@ fn Player.header(edit self) -> List<Text> { @screen().lines()[0].words().map(wor
 
 fn Player.minute(edit self) -> Int? { @header()[2].to_int() }
 
+fn Player.is_paused(edit self) -> Bool { @header().has("PAUSED") }
+
 fn Player.lamps(edit self) -> Lamps? { replayed_job(@frame()).lamps() }
 
 fn Player.status(edit self) -> Text { replayed_job(@frame()).line(6) }
@@ -62,7 +64,9 @@ test "case 2: a working job that was canceled" {
   player.open("22:50 4 CIPHER")
   expect player.minute() == 50
   expect player.lamps() == [0b000010, 0b000111, 0b000010, 0b001100, 0b011001]
-  player.press(end)
+  player.press(" ")
+  player.wait(5s)
+  expect player.is_paused()
   expect player.minute() == 54 and player.status() == "would have finished"
   expect player.lamps() == [0b000110, 0b111110, 0b000000, 0b000000, 0b110011]
   player.press(right)
@@ -136,4 +140,86 @@ test "a replay shows its job's kind, goal and advice" {
   lines = player.screen().lines().map(line => copy line.trim())
   expect lines[1].starts_with("╭ 1 {kind.title} ─") and lines.has("{kind.title}: {kind.advice}")
   expect replayed_job(player.frame()).line(5) == goal
+}
+
+// Opens the replay of a job that was canceled at minute 20 of 60, after these keys in the room.
+fn replaying(room_keys: Str = "") -> Player {
+  var player = playing([working(60)])
+  for _ in 0..20 { player.app.pass_minute() }
+  player.press(room_keys + "x")
+  player.wait_for_morning()
+  player.press(enter)
+  player
+}
+
+test "a replay opens paused, and space plays and pauses it" {
+  var player = replaying()
+  player.wait(2s)
+  expect player.minute() == 20 and player.is_paused()
+  player.press(" ")
+  player.wait(2s)
+  expect player.minute() == 24 and not player.is_paused()
+  player.press(" ")
+  player.wait(2s)
+  expect player.minute() == 24 and player.is_paused()
+}
+
+test "each of the six keys moves and pauses" {
+  (key, minute) =
+    each((left, 19), (right, 21), (page_up, 10), (page_down, 30), (home, 0), (end, 60))
+  var player = replaying()
+  player.press(" " + key)
+  player.wait(2s)
+  expect player.minute() == minute and player.is_paused()
+}
+
+test "space does nothing at the end" {
+  var player = replaying()
+  player.press(end + " ")
+  expect player.is_paused()
+  player.press(left)
+  player.wait(2s)
+  expect player.minute() == 59
+}
+
+test "a replay starts at the room's speed, which - and + change" {
+  (room_keys, keys, speed, minutes) = each(
+    ("", "", "steady", 4),
+    ("+", "", "fast", 16),
+    ("-", "", "slow", 2),
+    ("", "--", "slow", 2),
+    ("", "++", "fast", 16),
+    ("-", "=", "steady", 4),
+  )
+  var player = replaying(room_keys)
+  player.press(keys)
+  expect player.header().has(speed)
+  player.press(" ")
+  player.wait(2s)
+  expect player.minute() == 20 + minutes
+}
+
+test "a replay's speed isn't kept for the next replay, or for the next night" {
+  var player = replaying()
+  opening = player.screen()
+  player.press("+ ")
+  player.wait(1s)
+  player.press("q" + enter)
+  expect player.screen() == opening
+  player.press("+qn")
+  expect player.header().has("22:00") and player.header().has("steady")
+}
+
+test "play waits while the terminal is too small" {
+  var player = replaying()
+  player.press(" ")
+  player.wait(1s)
+  player.session.resize(each((79, 24), (80, 23)))
+  player.press("")
+  player.wait(5s)
+  player.session.resize((80, 24))
+  player.press("")
+  expect player.minute() == 22
+  player.wait(1s)
+  expect player.minute() == 24
 }

@@ -3,13 +3,14 @@
 part room_secrecy
 
 import extra/tui { Frame, Style }
-import ./app { App, Speed }
+import ./app { App }
 import ./cabinet { Cabinet }
 import ./job { Run }
 import ./kinds { Kind }
 import ./machine { Goal, Lamps, Row, lamps_per_row }
 import ./night { Entry, Minute, Night, Place, cabinet_count, clock_time, night_minutes }
 import ./paint { amber, bright, faint, green, ice, muted, plain, red }
+import ./speed { Speed }
 
 // The cabinets stand in two rows, with a column of other panels to their right.
 pub const cabinets_across = 3

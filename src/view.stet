@@ -9,6 +9,7 @@ import ./replay { Replay }
 import ./replay_screen
 import ./report { Report }
 import ./room
+import ./speed { Speed }
 
 // This runs again after every key or timer, so the state only changes inside a handler.
 pub fn show(edit app: App) {
@@ -88,16 +89,20 @@ fn selection_keys(edit app: App) {
 
 fn run_clock(edit app: App) {
   if ui.is_pressed(:char(' ')) { app.is_paused = not app.is_paused }
-  if ui.is_pressed(:char('-')) { app.slow_down() }
-  if ui.is_pressed(:char('+')) or ui.is_pressed(:char('=')) { app.speed_up() }
+  speed_keys(edit app.speed)
   if not app.is_paused and ui.every("minute", app.speed.minute) { app.pass_minute() }
+}
+
+fn speed_keys(edit speed: Speed) {
+  if ui.is_pressed(:char('-')) { speed = speed.slower() }
+  if ui.is_pressed(:char('+')) or ui.is_pressed(:char('=')) { speed = speed.faster() }
 }
 
 fn show_morning(edit app: App, summary: Report) {
   centered((edit frame) => morning.draw(edit frame, summary, app.number, app.report_position))
   list_keys(edit app.report_position, summary)
   if ui.is_pressed(:enter) and morning.selected_entry(summary, app.report_position) is some(entry) {
-    app.replay = Replay.new(entry)
+    app.replay = Replay.new(entry, app.speed)
   }
 
   if ui.is_pressed(:char('n')) {
@@ -125,5 +130,8 @@ fn show_replay(edit open: Replay?) {
 
   if ui.is_pressed(:home) { replay.go_to(0) }
   if ui.is_pressed(:end) { replay.go_to(replay.last_minute()) }
+  if ui.is_pressed(:char(' ')) { replay.toggle_play() }
+  speed_keys(edit replay.speed)
+  if replay.is_playing and ui.every("replay", replay.speed.minute) { replay.play_minute() }
   if ui.is_pressed(:escape) or ui.is_pressed(:char('q')) { open = none }
 }
