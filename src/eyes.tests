@@ -63,3 +63,31 @@ fn Panel.rows_where(self, is_wanted: fn(Size) -> Bool) -> Text {
 
   letters
 }
+
+// A replay's chart. Each line has a 1 for a lit lamp, a 0 for a dark one and a space for a blank.
+pub data Chart { title: Text, lines: List<Text>, numbers: List<(Int, Int)> }
+
+// `numbers` has the column of each tick on the axis, and the number that starts below it.
+pub fn chart_in(frame: Frame) -> Chart {
+  screen = frame.text().lines().map(line => line.pad_end(80).char_list())
+  lines = screen[13..19].map(line => text_of(line[2..]).replace("■", "1").replace("·", "0"))
+  var numbers = List<(Int, Int)>()
+  for column, char in screen[19][4..] {
+    if char != '┬' { continue }
+    number = text_of(screen[20][4 + column..]).cut(' ').0.to_int() else panic("a tick is bare")
+    numbers.push((column, number))
+  }
+
+  // Nothing may be drawn outside the 73 columns.
+  if not lines.all(line => line[..2].is_blank() and line[75..].is_blank()) {
+    panic("it's too wide")
+  }
+
+  Chart { title: text_of(screen[12]).trim(), lines: lines.map(line => copy line[2..75]), numbers }
+}
+
+fn text_of(chars: [Char]) -> Text {
+  var text = ""
+  for char in chars { text.push_char(char) }
+  text
+}

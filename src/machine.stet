@@ -9,6 +9,13 @@ pub type Row = Int where 0 <= it < row_count
 pub type Counter = Int where 0 <= it <= all_lit
 pub type Lamps = [Counter; row_count]
 
+// Lamps are counted from the left, where a counter has its highest bit.
+pub fn is_lit(counter: Counter, lamp: Size) -> Bool {
+  require lamp < lamps_per_row
+
+  (counter >> (lamps_per_row - 1 - lamp)) % 2 == 1
+}
+
 pub type Condition = shows(Row, Counter) | any_lit(Row)
 
 // Counters wrap around, as an odometer does.
@@ -74,6 +81,12 @@ pub fn Goal.is_met(self, lamps: Lamps) -> Bool {
     :dark(row) => lamps[row] == 0
     :full(row) => lamps[row] == all_lit
     :same(first, second) => lamps[first] == lamps[second]
+  }
+}
+
+pub fn Goal.first_row(self) -> Row {
+  match self {
+    :dark(row) | :full(row) | :same(row, _) => row
   }
 }
 

@@ -1,7 +1,7 @@
 // A job from the morning report, run again so that the player can study it. Every minute here is
 // the job's own, counted from 0 at its admission.
 import ./job { Run }
-import ./machine { Lamps }
+import ./machine { Lamps, Row, row_count }
 import ./night { Entry }
 import ./speed { Speed }
 
@@ -12,6 +12,7 @@ pub type Replay {
   pub readonly minute: Size,
   pub readonly is_playing: Bool = false,
   pub speed: Speed,
+  pub readonly charted_row: Row,
 }
 
 pub fn Replay.new(take entry: Entry, speed: Speed) -> Replay {
@@ -22,7 +23,7 @@ pub fn Replay.new(take entry: Entry, speed: Speed) -> Replay {
     lamps = job.program.step(lamps)
   }
 
-  Replay { minute: entry.run.age, entry, history, speed }
+  Replay { minute: entry.run.age, charted_row: job.program.goal.first_row(), entry, history, speed }
 }
 
 // A loop's replay has its first repeat, and one whole loop after the minute that it opens at.
@@ -58,3 +59,6 @@ pub fn Replay.play_minute(edit self) {
   @minute += 1
   @is_playing = @minute < @last_minute()
 }
+
+// Charts that row, or the nearer of A and E.
+pub fn Replay.chart(edit self, row: Int) { @charted_row = row.clamp(0, row_count - 1) }

@@ -1,16 +1,23 @@
 // Draws a replay.
 import extra/tui { Frame }
-import ./machine { row_count }
-import ./paint { amber, bright, faint, green, muted, plain, red }
+import ./machine { is_lit, lamps_per_row, row_count }
+import ./paint { amber, bright, faint, green, ice, muted, plain, red }
 import ./replay { Replay }
 import ./room
 
 const panel_size = (23, 9)
 
+// The longest loop's first repeat just fits in the chart, with the minute that it repeats.
+const chart_minutes = 73
+const chart_left = 4
+const chart_top = 13
+const axis_row = chart_top + lamps_per_row
+
 pub fn draw(edit frame: Frame, replay: Replay) {
   draw_header(edit frame, replay)
   frame.put_frame(0, 1, job_panel(replay))
   room.draw_advice(edit frame, 10, replay.entry.run.job.kind)
+  draw_chart(edit frame, replay)
   draw_keys(edit frame)
 }
 
@@ -29,6 +36,7 @@ fn job_panel(replay: Replay) -> Frame {
   room.draw_row_letters(edit panel, job.program.goal)
   lit_style = if replay.shows_finish() { green } else { amber }
   room.draw_lamps(edit panel, replay.lamps_at(replay.minute), [false; row_count], lit_style)
+  panel.put(16, 1 + replay.charted_row, "<", ice)
   panel.put(2, 6, room.goal_text(job.program.goal), plain)
   if not replay.shows_finish() {
     panel.put(2, 7, "minute {replay.minute}", muted)
@@ -41,11 +49,33 @@ fn job_panel(replay: Replay) -> Frame {
   panel
 }
 
+// The minute that's shown is always in the last column.
+fn draw_chart(edit frame: Frame, replay: Replay) {
+  leftmost = replay.minute + 1 - chart_minutes
+  first = max(leftmost, 0)
+  frame.put(1, chart_top - 1, "Row {room.row_letters[replay.charted_row]}", ice)
+  frame.append(" from minute {first} to {replay.minute}, with its leftmost lamp on top", muted)
+  for lamp in 0..lamps_per_row { frame.put(1, chart_top + lamp, "{lamp + 1}", muted) }
+  for minute in first..=replay.minute {
+    column = chart_left + minute - leftmost
+    counter = replay.lamps_at(minute)[replay.charted_row]
+    for lamp in 0..lamps_per_row {
+      (shape, style) = if is_lit(counter, lamp) { ("■", amber) } else { ("·", faint) }
+      frame.put(column, chart_top + lamp, shape, style)
+    }
+
+    is_numbered = minute % 10 == 0
+    frame.put(column, axis_row, if is_numbered { "┬" } else { "─" }, muted)
+    if is_numbered { frame.put(column, axis_row + 1, "{minute}", muted) }
+  }
+}
+
 fn draw_keys(edit frame: Frame) {
   paint.key_help(edit frame, 22, [
-    ("← →", "one minute"),
-    ("PgUp PgDn", "ten minutes"),
-    ("Home End", "to either end"),
+    ("← →", "a minute"),
+    ("PgUp PgDn", "ten"),
+    ("Home End", "either end"),
+    ("↑ ↓", "chart another row"),
   ])
   paint.key_help(edit frame, 23, [
     ("space", "play or pause"),

@@ -1,12 +1,12 @@
 // Opens replays from the report, and reads them from the screen.
 import ./dealer
-import ./eyes { replayed_job }
+import ./eyes { Chart, chart_in, replayed_job }
 import ./kinds { Kind }
-import ./machine { Lamps }
+import ./machine { Goal, Lamps }
 import ./player {
   Player, down, end, enter, escape, home, left, page_down, page_up, playing, right, up,
 }
-import ./samples { looping, working }
+import ./samples { looping, stuck, working }
 
 // Plays night 1 until dawn. Each move has the minute of the night, and the keys to press then.
 fn night_one(moves: [(Int, Str)]) -> Player {
@@ -38,6 +38,8 @@ fn Player.is_paused(edit self) -> Bool { @header().has("PAUSED") }
 
 fn Player.lamps(edit self) -> Lamps? { replayed_job(@frame()).lamps() }
 
+fn Player.chart(edit self) -> Chart { chart_in(@frame()) }
+
 fn Player.status(edit self) -> Text { replayed_job(@frame()).line(6) }
 
 test "case 1: a loop that met the dawn" {
@@ -47,11 +49,14 @@ test "case 1: a loop that met the dawn" {
   player.press(enter)
   at_dawn: Lamps = [0b000101, 0b000001, 0b111011, 0b010001, 0b000001]
   expect player.minute() == 305 and player.lamps() == at_dawn
+  expect player.chart().title.starts_with("Row B ")
   player.press(end)
   expect player.minute() == 333 and player.lamps() == at_dawn
   player.press(home)
   expect player.minute() == 0
   expect player.lamps() == [0b000001, 0b000001, 0b101100, 0b100001, 0b000000]
+  expect player.chart().lines == ["0", "0", "0", "0", "0", "1"].map(lamp => lamp.pad_start(73))
+  expect player.chart().numbers == [(72, 0)]
   player.press(left)
   expect player.minute() == 0
   player.press(escape)
@@ -80,6 +85,14 @@ test "case 5: a canceled loop runs on for one whole loop" {
   var player = night_one([(72, "6x")])
   player.open("23:12 6 PAYROLL")
   expect player.minute() == 72
+  chart = player.chart()
+  expect chart.title.starts_with("Row E from minute 0 to 72,")
+  expect chart.lines[3..] == ["0".repeat(73), "1".repeat(73), "0".repeat(73)]
+  expect chart.lines[0] == ("1".repeat(12) + "0".repeat(12)).repeat(3) + "1"
+  player.press(down)
+  expect player.chart() == chart
+  player.press(up)
+  expect player.chart().title.starts_with("Row D ")
   for minute in [82, 92, 96] {
     player.press(page_down)
     expect player.minute() == minute
@@ -93,6 +106,11 @@ test "case 6: a dimmed job that was canceled before its loop began" {
   player.press(end)
   repeated: Lamps = [0b100000, 0b111011, 0b011001, 0b000000, 0b000101]
   expect player.minute() == 112 and player.lamps() == repeated
+  chart = player.chart()
+  expect chart.title.starts_with("Row B from minute 40 to 112,")
+  expect chart.numbers == List.filled_by(8, at => (10 * at, 40 + 10 * at))
+  expect chart.lines[0] == "0".repeat(12) + "1".repeat(61) and chart.lines[3] == "0".repeat(73)
+  for line in [1, 2, 4, 5] { expect chart.lines[line] == "1".repeat(73) }
   player.press(page_up.repeat(6))
   expect player.minute() == 52 and player.lamps() == repeated
 }
@@ -222,4 +240,31 @@ test "play waits while the terminal is too small" {
   expect player.minute() == 22
   player.wait(1s)
   expect player.minute() == 24
+}
+
+test "the chart starts on the first row that the goal names, and stops at A and E" {
+  (goal, keys, letter): (Goal, Text, Str) = each(
+    (:dark(2), "", "C"),
+    (:full(4), "", "E"),
+    (:same(1, 3), "", "B"),
+    (:same(3, 1), "", "D"),
+    (:dark(2), up.repeat(5), "A"),
+    (:dark(2), up.repeat(5) + down, "B"),
+    (:dark(2), down.repeat(5) + up, "D"),
+  )
+  var player = playing([stuck([1, 2, 3, 4, 5], goal) else panic("it has no work")])
+  player.wait_for_morning()
+  player.press(enter + keys)
+  expect player.chart().title.starts_with("Row {letter} ")
+  marked = replayed_job(player.frame())
+  for row in 0..5 {
+    expect marked.line(row).ends_with("<") == marked.line(row).starts_with(letter)
+  }
+}
+
+test "choosing another row doesn't pause" {
+  var player = replaying()
+  player.press(" " + down + up)
+  player.wait(1s)
+  expect player.minute() == 22
 }

@@ -7,7 +7,7 @@ import ./app { App }
 import ./cabinet { Cabinet }
 import ./job { Run }
 import ./kinds { Kind }
-import ./machine { Goal, Lamps, Row, lamps_per_row }
+import ./machine { Goal, Lamps, Row, is_lit, lamps_per_row }
 import ./night { Entry, Minute, Night, Place, cabinet_count, clock_time, night_minutes }
 import ./paint { amber, bright, faint, green, ice, muted, plain, red }
 import ./speed { Speed }
@@ -16,7 +16,7 @@ import ./speed { Speed }
 pub const cabinets_across = 3
 const panel_size = (20, 9)
 
-const row_letters = ["A", "B", "C", "D", "E"]
+pub const row_letters = ["A", "B", "C", "D", "E"]
 
 // The helpers that have loops are given only what they show, which lets the proof skip over them.
 pub fn draw(edit frame: Frame, app: App) {
@@ -162,13 +162,11 @@ fn mark_matching_rows(edit panel: Frame, frozen: Lamps, live: Lamps) {
   }
 }
 
-// A counter's highest bit is on the left. A dimmed row has smaller lamps, so that it looks dim even
-// without colors, and can still be read.
+// A dimmed row has smaller lamps, so that it looks dim even without colors, and can still be read.
 pub fn draw_lamps(edit panel: Frame, lamps: Lamps, is_dimmed: [Bool], lit_style: Style) {
   for row, counter in lamps {
     for lamp in 0..lamps_per_row {
-      is_lit = (counter >> (lamps_per_row - 1 - lamp)) % 2 == 1
-      (shape, style) = match (is_lit, is_dimmed[row]) {
+      (shape, style) = match (is_lit(counter, lamp), is_dimmed[row]) {
         (true, false) => ("●", lit_style)
         (false, false) => ("○", faint)
         (true, true) => ("•", muted)
