@@ -64,6 +64,12 @@ fn Panel.rows_where(self, is_wanted: fn(Size) -> Bool) -> Text {
   letters
 }
 
+// What a replay says beside its job, as one paragraph.
+pub fn facts_in(frame: Frame) -> Text {
+  lines = frame.text().lines()[1..8].map(line => text_of(line.pad_end(80).char_list()[23..]))
+  lines.join(" ").words().list().join(" ")
+}
+
 // A replay's chart. Each line has a 1 for a lit lamp, a 0 for a dark one and a space for a blank.
 pub data Chart { title: Text, lines: List<Text>, numbers: List<(Int, Int)> }
 

@@ -62,3 +62,19 @@ pub fn Replay.play_minute(edit self) {
 
 // Charts that row, or the nearer of A and E.
 pub fn Replay.chart(edit self, row: Int) { @charted_row = row.clamp(0, row_count - 1) }
+
+// Why the copy did or didn't catch a loop.
+pub type CopyOutcome =
+  | matched(at: Size)
+  | never_frozen
+  | frozen_too_early(at: Size)
+  | given_up(frozen_at: Size, match_due_at: Size)
+
+// Returns none for a working job, which no copy could have matched.
+pub fn copy_outcome(entry: Entry) -> CopyOutcome? {
+  :loops(lead_in, period) = entry.run.job.fate else return none
+  if entry.copy_history.matched_at is some(minute) { return :matched(minute) }
+  frozen_at = entry.copy_history.last_frozen_at else return :never_frozen
+  if frozen_at < lead_in { return :frozen_too_early(frozen_at) }
+  :given_up(frozen_at, frozen_at + period)
+}

@@ -1,13 +1,15 @@
 // Draws a replay.
 import extra/tui { Frame }
 import ./machine { is_lit, lamps_per_row, row_count }
+import ./night { Entry }
 import ./paint { amber, bright, faint, green, ice, muted, plain, red }
-import ./replay { Replay }
+import ./replay { CopyOutcome, Replay, copy_outcome }
 import ./room
 
 const panel_size = (23, 9)
+const facts_left = 25
 
-// The longest loop's first repeat just fits in the chart, with the minute that it repeats.
+// The chart has room for the longest loop, and for the minute in which it repeats.
 const chart_minutes = 73
 const chart_left = 4
 const chart_top = 13
@@ -16,6 +18,7 @@ const axis_row = chart_top + lamps_per_row
 pub fn draw(edit frame: Frame, replay: Replay) {
   draw_header(edit frame, replay)
   frame.put_frame(0, 1, job_panel(replay))
+  draw_facts(edit frame, replay.entry)
   room.draw_advice(edit frame, 10, replay.entry.run.job.kind)
   draw_chart(edit frame, replay)
   draw_keys(edit frame)
@@ -47,6 +50,42 @@ fn job_panel(replay: Replay) -> Frame {
   }
 
   panel
+}
+
+fn draw_facts(edit frame: Frame, entry: Entry) {
+  frame.put(facts_left, 2, ending_text(entry), plain)
+  frame.put(facts_left, 3, fate_text(entry), plain)
+  if copy_outcome(entry) is some(outcome) {
+    for at, line in copy_text(outcome).lines() { frame.put(facts_left, 5 + at, line, ice) }
+  }
+
+  frame.put(facts_left, 8, "Minutes are counted from the job's admission.", muted)
+}
+
+fn ending_text(entry: Entry) -> Text {
+  match entry.ending {
+    :finished => "It finished at {entry.run.age}."
+    :canceled => "It was canceled at {entry.run.age}."
+    :met_dawn => "It met the dawn at {entry.run.age}."
+  }
+}
+
+fn fate_text(entry: Entry) -> Text {
+  match entry.run.job.fate {
+    :finishes(_) if entry.ending is :finished => "It earned a point for each minute."
+    :finishes(length) => "Given the time, it finishes at {length}."
+    :loops(lead_in, period) =>
+      "Its loop begins at {lead_in} and first repeats at {lead_in + period}."
+  }
+}
+
+fn copy_text(outcome: CopyOutcome) -> Text {
+  match outcome {
+    :matched(at) => "Your copy matched at {at}."
+    :never_frozen => "You never froze this job."
+    :frozen_too_early(at) => "Your last copy was frozen at {at},\nbefore the loop began."
+    :given_up(frozen_at, due_at) => "Your last copy, frozen at {frozen_at}, was given up too soon.\nIt would have matched at {due_at}."
+  }
 }
 
 // The minute that's shown is always in the last column.

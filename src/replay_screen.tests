@@ -1,6 +1,7 @@
 // Opens replays from the report, and reads them from the screen.
 import ./dealer
-import ./eyes { Chart, chart_in, replayed_job }
+import ./eyes { Chart, chart_in, facts_in, replayed_job }
+import ./job { Job }
 import ./kinds { Kind }
 import ./machine { Goal, Lamps }
 import ./player {
@@ -9,8 +10,10 @@ import ./player {
 import ./samples { looping, stuck, working }
 
 // Plays night 1 until dawn. Each move has the minute of the night, and the keys to press then.
-fn night_one(moves: [(Int, Str)]) -> Player {
-  var player = playing(dealer.deal(1))
+fn night_one(moves: [(Int, Str)]) -> Player { played(dealer.deal(1), moves) }
+
+fn played(take jobs: List<Job>, moves: [(Int, Str)]) -> Player {
+  var player = playing(jobs)
   for (minute, keys) in moves {
     while player.app.night.minute < minute { player.app.pass_minute() }
     player.press(keys)
@@ -40,6 +43,8 @@ fn Player.lamps(edit self) -> Lamps? { replayed_job(@frame()).lamps() }
 
 fn Player.chart(edit self) -> Chart { chart_in(@frame()) }
 
+fn Player.facts(edit self) -> Text { facts_in(@frame()) }
+
 fn Player.status(edit self) -> Text { replayed_job(@frame()).line(6) }
 
 test "case 1: a loop that met the dawn" {
@@ -50,6 +55,8 @@ test "case 1: a loop that met the dawn" {
   at_dawn: Lamps = [0b000101, 0b000001, 0b111011, 0b010001, 0b000001]
   expect player.minute() == 305 and player.lamps() == at_dawn
   expect player.chart().title.starts_with("Row B ")
+  expect player.facts()
+    == "It met the dawn at 305. Its loop begins at 0 and first repeats at 28. You never froze this job."
   player.press(end)
   expect player.minute() == 333 and player.lamps() == at_dawn
   player.press(home)
@@ -69,6 +76,7 @@ test "case 2: a working job that was canceled" {
   player.open("22:50 4 CIPHER")
   expect player.minute() == 50
   expect player.lamps() == [0b000010, 0b000111, 0b000010, 0b001100, 0b011001]
+  expect player.facts() == "It was canceled at 50. Given the time, it finishes at 54."
   player.press(" ")
   player.wait(5s)
   expect player.is_paused()
@@ -79,6 +87,33 @@ test "case 2: a working job that was canceled" {
   player.press(escape)
   expect player.screen().lines()[2].words().get(4) == "548"
   expect player.selected_job() == "22:50 4 CIPHER ran 50 min 4 min from finishing"
+}
+
+test "case 3: a copy that's frozen just before its loop begins, or just as it does" {
+  (minute, outcome) = each(
+    (51, "Your last copy was frozen at 51, before the loop began."),
+    (52, "Your copy matched at 112."),
+  )
+  var player = night_one([(minute, "5f")])
+  player.open("06:00 5 SEATING")
+  expect player.facts().ends_with("Its loop begins at 52 and first repeats at 112. {outcome}")
+}
+
+test "case 4: a copy that moves on a minute too soon" {
+  var player = night_one([(10, "6f"), (33, "1f")])
+  player.open("06:00 6 PAYROLL")
+  expect player.facts()
+    .ends_with("Your last copy, frozen at 10, was given up too soon. It would have matched at 34.")
+}
+
+test "case 4: a copy that matched, whatever was done next" {
+  var player = night_one([(10, "6f"), (34, "1f")])
+  player.open("06:00 6 PAYROLL")
+  expect player.facts().ends_with("Your copy matched at 34.")
+
+  player = night_one([(10, "6f"), (34, "1f"), (40, "6f"), (45, "x")])
+  player.open("22:45 6 PAYROLL")
+  expect player.facts().ends_with("Your copy matched at 34.")
 }
 
 test "case 5: a canceled loop runs on for one whole loop" {
@@ -119,6 +154,7 @@ test "case 7: a job that finished at dawn" {
   var player = night_one([(368, "5x")])
   player.open("06:00 5 CIPHER ran 112 min earned 112")
   expect player.minute() == 112 and player.status() == "FINISHED +112"
+  expect player.facts() == "It finished at 112. It earned a point for each minute."
   expect player.lamps() == [0b100110, 0b000000, 0b000000, 0b110100, 0b111111]
 }
 
@@ -138,14 +174,12 @@ test "case 8: every job was canceled at once" {
 }
 
 test "a finish after dawn would have happened, and only its own minute says so" {
-  var player = playing(List.filled(6, looping(9)) + [working(11)])
-  while player.app.night.minute < 470 { player.app.pass_minute() }
-  player.press("x")
-  player.wait_for_morning()
+  var player = played(List.filled(6, looping(9)) + [working(11)], [(470, "x")])
   player.open("06:00 1 PAYROLL")
   expect player.minute() == 10 and player.status() == "minute 10"
   player.press(page_down)
   expect player.minute() == 11 and player.status() == "would have finished"
+  expect player.facts() == "It met the dawn at 10. Given the time, it finishes at 11."
 }
 
 test "a replay shows its job's kind, goal and advice" {
@@ -162,10 +196,7 @@ test "a replay shows its job's kind, goal and advice" {
 
 // Opens the replay of a job that was canceled at minute 20 of 60, after these keys in the room.
 fn replaying(room_keys: Str = "") -> Player {
-  var player = playing([working(60)])
-  for _ in 0..20 { player.app.pass_minute() }
-  player.press(room_keys + "x")
-  player.wait_for_morning()
+  var player = played([working(60)], [(20, room_keys + "x")])
   player.press(enter)
   player
 }
@@ -267,4 +298,23 @@ test "choosing another row doesn't pause" {
   player.press(" " + down + up)
   player.wait(1s)
   expect player.minute() == 22
+}
+
+test "a copy can be given up by a cancel, by dawn or for a later copy of the same job" {
+  (moves, frozen_at): (List<(Int, Str)>, Int) = each(
+    ([(5, "f"), (14, "x")], 5),
+    ([(471, "f")], 471),
+    ([(0, "f"), (30, "f"), (39, "f"), (48, "x")], 39),
+  )
+  var player = played([looping(9)], moves)
+  player.press(enter)
+  expect player.facts().ends_with(
+    "frozen at {frozen_at}, was given up too soon. It would have matched at {frozen_at + 10}."
+  )
+}
+
+test "a working job's copy isn't explained" {
+  var player = played([working(30)], [(5, "f"), (20, "x")])
+  player.press(enter)
+  expect player.facts() == "It was canceled at 20. Given the time, it finishes at 30."
 }
