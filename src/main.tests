@@ -48,6 +48,16 @@ test "a night that's left alone takes four minutes, and ends in the report" {
   expect Stdout.out.contains("night 1") and Stdout.out.contains("Asleep at the console")
 }
 
+test "a replay can be opened, played and left, from the real keys to the real screen" {
+  run_as_written()
+  Env.arguments = ["--night", "1"]
+  Stdin.after(1s, " + 4x ")
+  Stdin.after(62s, "\r ")
+  Stdin.after(70s, "\x1b")
+  Stdin.after(71s, "q")
+  expect main() == 0 and Stdout.out.contains("would have finished")
+}
+
 test "a night's number has to be a positive number" {
   Env.arguments = ["--night", each("0", "-3", "soon", "9223372036854775808")]
   expect main() == 2 and Terminal.mode is :normal

@@ -9,7 +9,12 @@ pub data PlainCabinet {
   lamps: Lamps,
   age: Size = 0,
   finished_at: Size? = none,
-  has_repeated: Bool = false,
+  // The lamps in each minute that the job has run, starting with its admission.
+  shown: List<Lamps>,
+  // The job's age at each freeze, at each match, and in the last minute that it had the copy.
+  freezes: List<Size> = [],
+  matches: List<Size> = [],
+  had_copy_until: Size = 0,
   dim_presses: [Size; 5] = [0; 5],
 }
 
@@ -38,7 +43,7 @@ fn PlainNight.admit(edit self, place: Size) {
   @cabinets[place] = none
   if @queue.is_empty() { return }
   job = @queue.remove(0)
-  @cabinets[place] = PlainCabinet { lamps: job.start, job, place }
+  @cabinets[place] = PlainCabinet { lamps: job.start, shown: [job.start], job, place }
 }
 
 fn PlainNight.running_at(self, place: Size) -> PlainCabinet? {
@@ -47,7 +52,9 @@ fn PlainNight.running_at(self, place: Size) -> PlainCabinet? {
 }
 
 pub fn PlainNight.freeze(edit self) {
-  cabinet = @running_at(@chosen) else return
+  if @running_at(@chosen) is none { return }
+  edit cabinet = @cabinets[@chosen] else return
+  cabinet.freezes.push(cabinet.age)
   @frozen = PlainCopy { place: @chosen, lamps: cabinet.lamps, frozen_at: @minute }
 }
 
@@ -72,7 +79,12 @@ pub fn PlainNight.pass_minute(edit self) {
 
     cabinet.lamps = cabinet.job.program.step(cabinet.lamps)
     cabinet.age += 1
-    if @frozen?.place == place and @frozen?.lamps == cabinet.lamps { cabinet.has_repeated = true }
+    cabinet.shown.push(cabinet.lamps)
+    if @frozen?.place == place {
+      cabinet.had_copy_until = cabinet.age
+      if @frozen?.lamps == cabinet.lamps { cabinet.matches.push(cabinet.age) }
+    }
+
     if cabinet.job.program.goal.is_met(cabinet.lamps) {
       cabinet.finished_at = @minute
       @score += cabinet.age
@@ -90,9 +102,11 @@ pub fn PlainCabinet.dimmed_rows(self) -> Text {
   letters
 }
 
+pub fn PlainCabinet.has_repeated(self) -> Bool { not @matches.is_empty() }
+
 pub fn PlainCabinet.status(self) -> Text {
   if @finished_at is not none { return "FINISHED +{@age}" }
-  if @has_repeated { "REPEATS FOREVER" } else { "ran {@age} min" }
+  if @has_repeated() { "REPEATS FOREVER" } else { "ran {@age} min" }
 }
 
 // Runs the job on, and returns what becomes of it, after a key that sorts the closest first.
@@ -111,17 +125,19 @@ fn PlainCabinet.verdict(self) -> (Int, Text) {
   }
 }
 
-// The report's line for each job, without its bar.
-pub fn PlainNight.report(self) -> List<Text> {
+// The report's jobs in order, each with the minute of the night when it ended.
+pub fn PlainNight.listed(self) -> List<(Size, PlainCabinet)> {
   var ended = @canceled.sorted_by(((_, cabinet)) => cabinet.verdict().0)
   for place in 0..6 {
     if @running_at(place) is some(cabinet) { ended.push((480, cabinet)) }
   }
 
-  (ended + @finished).map(((minute, cabinet)) => {
-    of_day = (22 * 60 + minute) % (24 * 60)
-    time = "{(of_day / 60).zero_pad(2)}:{(of_day % 60).zero_pad(2)}"
-    job = "{cabinet.place + 1} {cabinet.job.kind.title}"
-    "{time} {job} ran {cabinet.age} min {cabinet.verdict().1}"
-  })
+  ended + @finished
+}
+
+// The report's line for a job, without its bar.
+pub fn PlainCabinet.report_line(self, minute: Size) -> Text {
+  of_day = (22 * 60 + minute) % (24 * 60)
+  time = "{(of_day / 60).zero_pad(2)}:{(of_day % 60).zero_pad(2)}"
+  "{time} {@place + 1} {@job.kind.title} ran {@age} min {@verdict().1}"
 }

@@ -1,9 +1,10 @@
 import ./dealer
-import ./eyes { cabinet_at, copy_in, queue_in }
+import ./eyes { cabinet_at, chart_in, copy_in, facts_in, queue_in, replayed_job }
 import ./kinds { Kind }
 import ./night { Night, Place }
 import ./plain_night { PlainNight }
-import ./player { Player, down, enter, left, page_down, page_up, playing, right, up }
+import ./plain_replay { PlainReplay, ReplayKey }
+import ./player { Player, down, end, enter, home, left, page_down, page_up, playing, right, up }
 import ./samples { counting_to, looping, working }
 
 // Returns the characters of a panel, which is counted from the top left.
@@ -375,10 +376,28 @@ test "whatever keys are pressed, the room looks the same until the lamps differ"
   jobs = [counting_to(63), counting_to(50)]
   expect jobs[0].fate is :finishes(_) and jobs[1].fate is :loops(_, _)
 
+  choices = [
+    "1",
+    "2",
+    right,
+    down,
+    "f",
+    "x",
+    "a",
+    "e",
+    " ",
+    "-",
+    "?",
+    "q",
+    "n",
+    enter,
+    end,
+    page_down,
+  ]
   var players = jobs.map(job => playing(List.filled(8, job)))
   for key in keys.first_items(40) {
     for edit player in players {
-      player.press(["1", "2", right, down, "f", "x", "a", "e", " ", "-", "?", "q", "n"][key % 13])
+      player.press(choices[key % choices.size])
       player.wait(250ms)
     }
 
@@ -398,6 +417,7 @@ type Move = choose(Place) | freeze | dim(Letter) | cancel | wait(Pause)
 type Letter = Int where 0 <= it < 5
 type Pause = Int where 1 <= it <= 80
 type Moves = List<Move> where it.size <= 40
+type ReplayKeys = List<ReplayKey> where it.size <= 6
 
 // Makes a move in the game and in its plain version, and compares all that the room then shows.
 fn Player.follow(edit self, edit plain: PlainNight, move: Move) {
@@ -431,7 +451,7 @@ fn Player.follow(edit self, edit plain: PlainNight, move: Move) {
   if plain.frozen is some(frozen) {
     expect room.text().lines()[1].contains("COPY OF {frozen.place + 1}")
     expect copy_in(room).line(5) == "{plain.minute - frozen.frozen_at} min ago"
-    has_repeated = plain.cabinets[frozen.place]?.has_repeated == true
+    has_repeated = plain.cabinets[frozen.place]?.has_repeated() == true
     expect copy_in(room).line(6) == if has_repeated { "job has repeated" } else { "no repeat yet" }
   }
 
@@ -444,16 +464,53 @@ fn Player.follow(edit self, edit plain: PlainNight, move: Move) {
   }
 }
 
-// Lets the night end, and compares every job in the report with the plain version's.
-fn Player.compare_reports(edit self, edit plain: PlainNight) {
+table bytes_of(key: ReplayKey) -> Str {
+  :left      => left
+  :right     => right
+  :page_up   => page_up
+  :page_down => page_down
+  :home      => home
+  :end       => end
+  :up        => up
+  :down      => down
+}
+
+fn Player.compare_replay_screens(edit self, plain: PlainReplay) {
+  frame = @frame()
+  panel = replayed_job(frame)
+  expect frame.text().starts_with(" REPLAY  minute {plain.minute} of {plain.timeline.size - 1} ")
+  expect panel.lamps() == plain.timeline[plain.minute] and panel.dimmed_rows() == ""
+  expect panel.line(6) == plain.status()
+  expect facts_in(frame) == plain.facts()
+  expect chart_in(frame) == plain.chart()
+}
+
+// Presses these keys in the selected job's replay and in its plain version, and then leaves it.
+fn Player.compare_replays(edit self, take plain: PlainReplay, keys: [ReplayKey]) {
+  before = copy @app
+  @press(enter)
+  @compare_replay_screens(plain)
+  for key in keys {
+    @press(bytes_of(key))
+    plain.press(key)
+    @compare_replay_screens(plain)
+  }
+
+  @press("q")
+  expect @app == before
+}
+
+// Lets the night end, and compares every job in the report with the plain version's, along with its
+// replay.
+fn Player.compare_reports(edit self, edit plain: PlainNight, replay_keys: [ReplayKey] = []) {
   while plain.minute < 480 { plain.pass_minute() }
   @wait_for_morning()
   expect @screen().lines()[2].words().get(4) == "{plain.score}"
 
-  jobs = plain.report()
-  for at, line in jobs {
+  for at, (minute, cabinet) in plain.listed() {
     if at > 0 { @press(down) }
-    expect @selected_job() == line
+    expect @selected_job() == cabinet.report_line(minute)
+    @compare_replays(PlainReplay.new(cabinet, minute), replay_keys)
   }
 
   // No other job follows the last.
@@ -462,14 +519,18 @@ fn Player.compare_reports(edit self, edit plain: PlainNight) {
   expect @screen() == last_page and not last_page.contains("more")
 }
 
-test "a dealt night agrees with a plain version, whatever is pressed" (number: u16, moves: Moves) {
+test "a dealt night agrees with a plain version, whatever is pressed" (
+  number: u16,
+  moves: Moves,
+  replay_keys: ReplayKeys,
+) {
   set_time_limit(120s)
 
   // A short queue lets some nights run out of jobs.
   jobs = copy dealer.deal(number + 1).first_items(if number % 2 == 0 { 96 } else { 8 })
   var player = playing(jobs), plain = PlainNight.new(jobs)
   for move in moves { player.follow(edit plain, move) }
-  player.compare_reports(edit plain)
+  player.compare_reports(edit plain, replay_keys)
 }
 
 type Length = Int where 1 <= it <= 20
@@ -493,6 +554,34 @@ test "a night that's played to the end with the copy agrees with a plain version
     player.follow(edit plain, :cancel)
   }
 
-  player.compare_reports(edit plain)
+  player.compare_reports(edit plain, [:page_down, :up, :end, :left, :down, :page_up, :home, :right])
   expect caught > 0 and plain.score > 0 and plain.canceled.size >= 4
+}
+
+// On dealt nights, few generated freezes fall close to the start of a loop or to a match.
+test "a copy is explained truly, whenever it's frozen and given up" {
+  (delay, held_for) = (each(0, 1, 2), each(0, 3, 4, 5, 8))
+  last_moves: List<Move> = each([:cancel], [:freeze, :cancel], [:choose(1), :freeze], [])
+  jobs = List.filled(2, looping(3))
+  var player = playing(jobs), plain = PlainNight.new(jobs)
+  moves: List<Move> =
+    List.filled(delay, Move.wait(1)) + [Move.freeze] + List.filled(held_for, Move.wait(1))
+  for move in moves + last_moves { player.follow(edit plain, move) }
+  player.compare_reports(edit plain, [:end])
+}
+
+test "play shows the same lamps as the plain version, in every minute" {
+  jobs = copy dealer.deal(1)[each(3, 4)..][..1]
+  var player = playing(jobs), plain = PlainNight.new(jobs)
+  moves: List<Move> = [:wait(20), :cancel]
+  for move in moves { player.follow(edit plain, move) }
+  player.wait_for_morning()
+  var replay = PlainReplay.new(plain.canceled[0].1, 20)
+  player.press(enter + home + "+ ")
+  replay.press(:home)
+  for _ in 0..replay.timeline.size + 2 {
+    player.compare_replay_screens(replay)
+    player.wait(125ms)
+    replay.press(:right)
+  }
 }
