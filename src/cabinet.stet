@@ -80,9 +80,9 @@ pub fn Cabinet.advance(edit self) -> Bool {
   }
 
   @run.step()
-  if @frozen is some(frozen) and frozen.lamps == @run.lamps and not @has_repeated() {
+  if @frozen is some(frozen) and frozen.lamps == @run.lamps {
     proof machine.repeat_means_endless(@run.job.program, @run.job.start, frozen.age, @run.age)
-    @copy_history.matched_at = @run.age
+    if @copy_history.matched_at is none { @copy_history.matched_at = @run.age }
   }
 
   @run.has_finished()

@@ -148,3 +148,67 @@ proof fn repeats_its_twin(program: Program, start: Lamps, first: Int, second: In
 
   if steps > 0 { repeats_its_twin(program, start, first, second, steps - 1) }
 }
+
+// Lamps from before a loop begins never come back, and the others do after exactly one period.
+pub proof fn when_lamps_return(
+  program: Program,
+  start: Lamps,
+  lead_in: Int,
+  period: Int,
+  steps: Int,
+) {
+  require lead_in >= 0, period > 0, steps >= 0
+  require lamps_after(program, start, lead_in) == lamps_after(program, start, lead_in + period)
+  require has_no_repeat_before(program, start, lead_in + period)
+
+  claim every later: Int {
+    if later > steps and (steps < lead_in or later < steps + period) {
+      lamps_after(program, start, later) != lamps_after(program, start, steps)
+    }
+  } by {
+    if later > steps {
+      repeats_its_twin(program, start, lead_in, lead_in + period, steps)
+      repeats_its_twin(program, start, lead_in, lead_in + period, later)
+      twins_go_round(lead_in, lead_in + period, steps, later)
+    }
+  }
+
+  claim if steps >= lead_in {
+    lamps_after(program, start, steps + period) == lamps_after(program, start, steps)
+  } by {
+    repeats_its_twin(program, start, lead_in, lead_in + period, steps)
+    repeats_its_twin(program, start, lead_in, lead_in + period, steps + period)
+    twins_go_round(lead_in, lead_in + period, steps, steps + period)
+  }
+}
+
+// Until the loop begins, a step is its own twin. After that, the twins go round it.
+proof fn twins_go_round(first: Int, second: Int, steps: Int, later: Int) {
+  require 0 <= first < second, 0 <= steps <= later
+
+  spec ahead = twin(first, second, steps) + later - steps
+
+  claim if later < first {
+    twin(first, second, later) == later
+  } else {
+    first <= twin(first, second, later) < second
+  }
+
+  claim if steps < first {
+    twin(first, second, steps) == steps
+  } else {
+    first <= twin(first, second, steps) < second
+  }
+
+  claim if first <= steps and later <= steps + second - first {
+    twin(first, second, later) == if ahead < second { ahead } else { ahead - (second - first) }
+  }
+
+  decreases later
+
+  if later > steps {
+    twins_go_round(first, second, steps, later - 1)
+  } else if later > 0 {
+    twins_go_round(first, second, steps - 1, later - 1)
+  }
+}

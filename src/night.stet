@@ -115,7 +115,12 @@ spec fn has_run_on(before: Cabinet?, after: Cabinet?) -> Bool {
     and later.minutes_unloading == 0
     and later.frozen == earlier.frozen
     and later.is_dimmed == earlier.is_dimmed
-    and later.has_repeated() == (earlier.has_repeated() or earlier.frozen?.lamps == later.run.lamps)
+    and later.copy_history.last_frozen_at == earlier.copy_history.last_frozen_at
+    and if not earlier.has_repeated() and earlier.frozen?.lamps == later.run.lamps {
+      later.copy_history.matched_at == later.run.age
+    } else {
+      later.copy_history.matched_at == earlier.copy_history.matched_at
+    }
 }
 
 // Whether a finished job that wasn't leaving has been on show a minute longer, and is otherwise
@@ -233,6 +238,11 @@ pub fn Night.freeze(edit self, place: Place) {
     @cabinets[other]?.is_dimmed == (old @cabinets)[other]?.is_dimmed
   }
 
+  // A job that gives up the copy still knows when it was frozen.
+  claim every other: Place {
+    other == place or @cabinets[other]?.copy_history == (old @cabinets)[other]?.copy_history
+  }
+
   if not @is_running(place) { return }
   for other in 0..cabinet_count {
     // Saying this here saves the prover a long search.
@@ -246,6 +256,9 @@ pub fn Night.freeze(edit self, place: Place) {
 pub fn Night.toggle_dimming(edit self, place: Place, row: Row) {
   claim has_same_work(self, old self)
   claim every other: Place { @cabinets[other]?.frozen == (old @cabinets)[other]?.frozen }
+  claim every other: Place {
+    @cabinets[other]?.copy_history == (old @cabinets)[other]?.copy_history
+  }
 
   // That row of that cabinet changes, and no other does.
   claim every other: Place {

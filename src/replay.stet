@@ -1,7 +1,7 @@
 // A job from the morning report, run again so that the player can study it. Every minute here is
 // the job's own, counted from 0 at its admission.
-import ./job { Run }
-import ./machine { Lamps, Row, row_count }
+import ./job { Job, Run }
+import ./machine { Lamps, Row, is_done_after, lamps_after, row_count }
 import ./night { Entry }
 import ./speed { Speed }
 
@@ -14,11 +14,37 @@ pub type Replay {
   pub speed: Speed,
   pub readonly charted_row: Row,
 }
+  // No key can lead to other lamps than the job's own.
+  claim every minute in 0..@history.size { @history[minute] == lamps_of(@entry.run.job, minute) }
+  claim is_last_minute(@entry.run, @history.size - 1)
+  claim @minute < @history.size
+  // Play stops at the end.
+  claim if @is_playing { @minute < @history.size - 1 }
+  claim every method { @entry == old @entry }
+
+spec fn lamps_of(job: Job, minute: Int) -> Lamps { lamps_after(job.program, job.start, minute) }
+
+// A loop ends at its first repeat or a whole loop after the opening minute, whichever is later.
+spec fn is_last_minute(opening: Run, minute: Int) -> Bool {
+  match opening.job.fate {
+    :finishes(length) => minute == length
+    :loops(lead_in, period) => minute == max(lead_in + period, opening.age + period)
+  }
+}
 
 pub fn Replay.new(take entry: Entry, speed: Speed) -> Replay {
+  claim result.entry == entry and result.minute == entry.run.age
+  claim not result.is_playing and result.speed == speed
+
+  // It opens on the lamps that the cabinet last showed.
+  claim result.lamps_at(result.minute) == entry.run.lamps
+
   job = entry.run.job
   var history = List<Lamps>(), lamps = job.start
-  for _ in 0..last_minute_of(entry.run) + 1 {
+  for minute in 0..last_minute_of(entry.run) + 1 {
+    invariant history.size == minute and lamps == lamps_of(job, minute)
+    invariant every earlier in 0..minute { history[earlier] == lamps_of(job, earlier) }
+
     history.push(lamps)
     lamps = job.program.step(lamps)
   }
@@ -34,15 +60,25 @@ fn last_minute_of(run: Run) -> Size {
   }
 }
 
-pub fn Replay.last_minute(self) -> Size { @history.size - 1 }
+pub fn Replay.last_minute(self) -> Size {
+  claim is_last_minute(@entry.run, result)
+
+  @history.size - 1
+}
 
 pub fn Replay.lamps_at(self, minute: Size) -> Lamps {
   require minute <= @last_minute()
 
+  claim result == lamps_of(@entry.run.job, minute)
+
   @history[minute]
 }
 
-pub fn Replay.shows_finish(self) -> Bool { @entry.run.job.fate == :finishes(@minute) }
+pub fn Replay.shows_finish(self) -> Bool {
+  claim result == is_done_after(@entry.run.job.program, @entry.run.job.start, @minute)
+
+  @entry.run.job.fate == :finishes(@minute)
+}
 
 // Pauses at that minute, or at the nearer end.
 pub fn Replay.go_to(edit self, minute: Int) {
@@ -56,8 +92,10 @@ pub fn Replay.toggle_play(edit self) { @is_playing = not @is_playing and @minute
 pub fn Replay.play_minute(edit self) {
   require @is_playing
 
+  claim @minute == old @minute + 1 and @is_playing == (@minute < @last_minute())
+
+  @is_playing = @minute + 1 < @last_minute()
   @minute += 1
-  @is_playing = @minute < @last_minute()
 }
 
 // Charts that row, or the nearer of A and E.
@@ -72,9 +110,35 @@ pub type CopyOutcome =
 
 // Returns none for a working job, which no copy could have matched.
 pub fn copy_outcome(entry: Entry) -> CopyOutcome? {
+  spec job = entry.run.job
+  spec history = entry.copy_history
+
+  claim match result {
+    none => job.fate is :finishes(_)
+    some(:matched(at)) => history.matched_at == at
+    some(:never_frozen) => history.matched_at is none and history.last_frozen_at is none
+    some(:frozen_too_early(at)) | some(:given_up(at, _)) =>
+      history.matched_at is none and history.last_frozen_at == at
+  }
+
+  // However long the player had waited, that pattern would never have come back.
+  claim if result is some(:frozen_too_early(at)) {
+    every later: Int {
+      if later > at { lamps_of(job, later) != lamps_of(job, at) }
+    }
+  }
+
+  // That pattern would have come back on that very minute, and no sooner.
+  claim if result is some(:given_up(at, due_at)) {
+    at < due_at
+      and lamps_of(job, due_at) == lamps_of(job, at)
+      and every later in at + 1..due_at { lamps_of(job, later) != lamps_of(job, at) }
+  }
+
   :loops(lead_in, period) = entry.run.job.fate else return none
   if entry.copy_history.matched_at is some(minute) { return :matched(minute) }
   frozen_at = entry.copy_history.last_frozen_at else return :never_frozen
+  proof machine.when_lamps_return(job.program, job.start, lead_in, period, frozen_at)
   if frozen_at < lead_in { return :frozen_too_early(frozen_at) }
   :given_up(frozen_at, frozen_at + period)
 }

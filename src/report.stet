@@ -42,6 +42,15 @@ pub fn Report.new(played: Night, jobs: [Job]) -> Report {
   claim result.canceled == played.log.filter(entry => entry.ending is :canceled)
   claim result.finished == played.log.filter(entry => entry.ending is :finished)
 
+  // A job that's running at dawn is reported as it then was, with what the copy had done for it.
+  claim every entry in result.still_running {
+    played.cabinets[entry.place] is some(cabinet)
+      and cabinet.is_running()
+      and entry.run == cabinet.run
+      and entry.copy_history == cabinet.copy_history
+      and entry.ending is :met_dawn
+  }
+
   // The screen says "earned" of a job that has no minutes left, so a canceled one must have some.
   claim every entry in result.canceled { closeness(entry.run) != :short_by(0) }
 
