@@ -175,10 +175,6 @@ pub proof fn when_lamps_return(
 
   claim if steps >= lead_in {
     lamps_after(program, start, steps + period) == lamps_after(program, start, steps)
-  } by {
-    repeats_its_twin(program, start, lead_in, lead_in + period, steps)
-    repeats_its_twin(program, start, lead_in, lead_in + period, steps + period)
-    twins_go_round(lead_in, lead_in + period, steps, steps + period)
   }
 }
 

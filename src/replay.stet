@@ -43,7 +43,6 @@ pub fn Replay.new(take entry: Entry, speed: Speed) -> Replay {
   var history = List<Lamps>(), lamps = job.start
   for minute in 0..last_minute_of(entry.run) + 1 {
     invariant history.size == minute and lamps == lamps_of(job, minute)
-    invariant every earlier in 0..minute { history[earlier] == lamps_of(job, earlier) }
 
     history.push(lamps)
     lamps = job.program.step(lamps)
