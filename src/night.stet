@@ -116,7 +116,7 @@ spec fn has_run_on(before: Cabinet?, after: Cabinet?) -> Bool {
     and later.frozen == earlier.frozen
     and later.is_dimmed == earlier.is_dimmed
     and later.copy_history.last_frozen_at == earlier.copy_history.last_frozen_at
-    and if not earlier.has_repeated() and earlier.frozen?.lamps == later.run.lamps {
+    and if earlier.copy_history.matched_at is none and earlier.frozen?.lamps == later.run.lamps {
       later.copy_history.matched_at == later.run.age
     } else {
       later.copy_history.matched_at == earlier.copy_history.matched_at

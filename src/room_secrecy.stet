@@ -36,7 +36,7 @@ spec fn cabinets_look_alike(first: Cabinet?, second: Cabinet?) -> Bool {
   other = second else return false
   runs_look_alike(cabinet.run, other.run)
     and cabinet.frozen == other.frozen
-    and cabinet.has_repeated() == other.has_repeated()
+    and (cabinet.copy_history.matched_at is none) == (other.copy_history.matched_at is none)
     and cabinet.is_dimmed == other.is_dimmed
     and cabinet.minutes_unloading == other.minutes_unloading
 }
