@@ -1,12 +1,13 @@
 # Notes
 
 ## Open questions about the spec
-None.
+- Should a jump in a replay mark the job when it passes over a repeat without landing on it? For now it does, since rule 3 says that the copy never misses one. So a copy of minute 10 that comes back at 34 marks its job on a Page Down from 30 to 40, and says "matched at 34".
+- Is going back to the very minute that was frozen a case of its pattern coming back? For now it isn't, since that would mark a working job, against rule 3. All five rows get "=" there, and no mark is given.
 
 ## Rules that must always hold
 1. If I see a job's lamps repeat exactly, that job will never finish.
 2. The fate that a job was dealt with is true. Left alone, it finishes on the very minute, or never.
-3. The frozen copy never calls a working job a loop, and never misses a repeat of its pattern.
+3. The frozen copy never calls a working job a loop, and never misses a repeat of its pattern, in the room or in a replay.
 4. I'm paid once for each job that finishes, and nothing for one that I canceled, however close it was.
 5. The morning report lists every job that I canceled, and tells the truth about how close it was.
 6. Freezing and dimming only change what I see. Every lamp stays readable, and no job runs differently.
@@ -14,6 +15,8 @@ None.
 8. The room never gives a fate away. I learn one only from the lamps, the copy, counting the loops among six jobs, or the morning report. Nothing to do with replays gives one away before dawn.
 9. A replay shows exactly the lamps that the job showed, or would have shown, at that minute, however I got there. All that it says of the job and my copy is true.
 10. Replaying never changes the report, and earns nothing.
+11. A replay's copy shows exactly the job's lamps at the minute that it names, however I move afterwards.
+12. Nothing that I freeze in a replay changes the report, or what a replay says became of the night's copy.
 
 ## Other rules
 - A night runs from 22:00 to 06:00, and a job takes one step a minute. A minute lasts half a second, or a whole one when slow and an eighth when fast.
@@ -22,7 +25,7 @@ None.
 - A working job takes 30 to 180 minutes. A loop is 18 to 72 minutes long, and begins within the job's first hour. A copy that's frozen before then never matches.
 - A finished job stays on show for three minutes, and can't be canceled or frozen. A canceled job is replaced at once. Jobs come from the front of the queue, and if several cabinets fall free together, the lowest number is filled first.
 - A job that finishes at 06:00 is paid. One that's still running then earns nothing, and the report gives its fate too.
-- The copy compares all five rows, dimmed or not. A job keeps its mark when the copy moves on. The copy, the mark and the dimming all leave with their job.
+- The copy compares all five rows, dimmed or not. In the room, a job keeps its mark when the copy moves on. The copy, the mark and the dimming all leave with their job.
 - Freezing, dimming and canceling work while the night is paused.
 - The night waits during the briefing, during the question about quitting, and while the terminal is too small. Quitting before dawn gives no report. Nothing is saved.
 - q asks first in the room, and in the help after 22:00. It quits at once in the help at 22:00, on the report, and while the terminal is too small, even if a replay is open.
@@ -33,4 +36,6 @@ None.
 - A working job's replay ends at its finish, even beyond a cancel or dawn. A finish that the night never reached "would have finished", and shows no points. A loop's replay ends at its first repeat, or one whole loop after the opening minute, whichever is later.
 - Every key that moves through a replay's minutes pauses it, and stops at the ends. Play stops at the end, where Space does nothing, and waits while the terminal is too small. Each replay starts at the room's speed, and a change of speed is for that replay alone.
 - A replay's chart has one row's lamps, leftmost on top, for the 73 minutes that end with the one shown. Minutes before 0 are blank. It starts on the first row that the goal names. Choosing another stops at A and E, and doesn't pause.
-- A replay always says how and when the job ended, and when it finishes, or when its loop begins and first repeats. For a loop it explains the copy by the first of these that fits: it matched, with the minute of the job's first mark; the job was never frozen; its last copy was frozen before the loop began, with that minute; or that copy was given up too soon, with the minutes when it was frozen and would have matched.
+- A replay always says how and when the job ended, and when it finishes, or when its loop begins and first repeats. For a loop it explains the night's copy by the first of these that fits: it matched, with the minute of the job's first mark; the job was never frozen; its last copy was frozen before the loop began, with that minute; or that copy was given up too soon, with the minutes when it was frozen and would have matched.
+- A replay has one copy of its own. It opens with no copy and no mark, and both go when it's left. f freezes the minute shown and takes the mark away, even if that minute is already the copy's. It doesn't pause. It does nothing at a finish, reached in the night or not, but works at the end of a loop's replay.
+- A replay's copy is compared with every other minute that's reached or jumped over, forward or back. The first one that matches marks the job, and the copy names that minute until the next freeze. "=" always compares the copy with the minute shown.
