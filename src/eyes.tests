@@ -66,7 +66,7 @@ fn Panel.rows_where(self, is_wanted: fn(Size) -> Bool) -> Text {
 
 // What a replay says beside its job, as one paragraph.
 pub fn facts_in(frame: Frame) -> Text {
-  lines = frame.text().lines()[1..8].map(line => text_of(line.pad_end(80).char_list()[23..]))
+  lines = frame.text().lines()[1..10].map(line => text_of(line.pad_end(80).char_list()[43..]))
   lines.join(" ").words().list().join(" ")
 }
 

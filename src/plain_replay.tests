@@ -81,7 +81,8 @@ pub fn PlainReplay.facts(self) -> Text {
     }
 
     if @timeline[..minute].find(lamps) is some(begins) {
-      return "{ending} Its loop begins at {begins} and first repeats at {minute}. {@copy_facts()}"
+      fate = "Its loop begins at {begins} and first repeats at {minute}."
+      return "{ending} {fate} THE NIGHT'S COPY {@copy_facts()}"
     }
   }
 

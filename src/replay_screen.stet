@@ -7,7 +7,7 @@ import ./replay { CopyOutcome, Replay, copy_outcome }
 import ./room
 
 const panel_size = (23, 9)
-const facts_left = 25
+const facts_left = 44
 
 // The chart has room for the longest loop, and for the minute in which it repeats.
 const chart_minutes = 73
@@ -53,13 +53,12 @@ fn job_panel(replay: Replay) -> Frame {
 }
 
 fn draw_facts(edit frame: Frame, entry: Entry) {
-  frame.put(facts_left, 2, ending_text(entry), plain)
-  frame.put(facts_left, 3, fate_text(entry), plain)
+  frame.put(facts_left, 1, ending_text(entry), plain)
+  for at, line in fate_text(entry).lines() { frame.put(facts_left, 2 + at, line, plain) }
   if copy_outcome(entry) is some(outcome) {
-    for at, line in copy_text(outcome).lines() { frame.put(facts_left, 5 + at, line, ice) }
+    frame.put(facts_left, 5, "THE NIGHT'S COPY", bright)
+    for at, line in copy_text(outcome).lines() { frame.put(facts_left, 6 + at, line, ice) }
   }
-
-  frame.put(facts_left, 8, "Minutes are counted from the job's admission.", muted)
 }
 
 fn ending_text(entry: Entry) -> Text {
@@ -75,7 +74,7 @@ fn fate_text(entry: Entry) -> Text {
     :finishes(_) if entry.ending is :finished => "It earned a point for each minute."
     :finishes(length) => "Given the time, it finishes at {length}."
     :loops(lead_in, period) =>
-      "Its loop begins at {lead_in} and first repeats at {lead_in + period}."
+      "Its loop begins at {lead_in}\nand first repeats at {lead_in + period}."
   }
 }
 
@@ -84,7 +83,7 @@ fn copy_text(outcome: CopyOutcome) -> Text {
     :matched(at) => "Your copy matched at {at}."
     :never_frozen => "You never froze this job."
     :frozen_too_early(at) => "Your last copy was frozen at {at},\nbefore the loop began."
-    :given_up(frozen_at, due_at) => "Your last copy, frozen at {frozen_at}, was given up too soon.\nIt would have matched at {due_at}."
+    :given_up(frozen_at, due_at) => "Your last copy, frozen at {frozen_at},\nwas given up too soon.\nIt would have matched at {due_at}."
   }
 }
 
@@ -107,6 +106,8 @@ fn draw_chart(edit frame: Frame, replay: Replay) {
     frame.put(column, axis_row, if is_numbered { "┬" } else { "─" }, muted)
     if is_numbered { frame.put(column, axis_row + 1, "{minute}", muted) }
   }
+
+  frame.put(chart_left, axis_row + 2, "Minutes are counted from the job's admission.", muted)
 }
 
 fn draw_keys(edit frame: Frame) {

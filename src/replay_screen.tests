@@ -56,7 +56,8 @@ test "case 1: a loop that met the dawn" {
   expect player.minute() == 305 and player.lamps() == at_dawn
   expect player.chart().title.starts_with("Row B ")
   expect player.facts()
-    == "It met the dawn at 305. Its loop begins at 0 and first repeats at 28. You never froze this job."
+    == "It met the dawn at 305. Its loop begins at 0 and first repeats at 28. "
+      + "THE NIGHT'S COPY You never froze this job."
   player.press(end)
   expect player.minute() == 333 and player.lamps() == at_dawn
   player.press(home)
@@ -96,7 +97,8 @@ test "case 3: a copy that's frozen just before its loop begins, or just as it do
   )
   var player = night_one([(minute, "5f")])
   player.open("06:00 5 SEATING")
-  expect player.facts().ends_with("Its loop begins at 52 and first repeats at 112. {outcome}")
+  expect player.facts()
+    .ends_with("Its loop begins at 52 and first repeats at 112. THE NIGHT'S COPY {outcome}")
 }
 
 test "case 4: a copy that moves on a minute too soon" {
@@ -191,6 +193,7 @@ test "a replay shows its job's kind, goal and advice" {
   player.press(enter)
   lines = player.screen().lines().map(line => copy line.trim())
   expect lines[1].starts_with("╭ 1 {kind.title} ─") and lines.has("{kind.title}: {kind.advice}")
+  expect lines.has("Minutes are counted from the job's admission.")
   expect replayed_job(player.frame()).line(5) == goal
 }
 
