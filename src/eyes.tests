@@ -7,18 +7,22 @@ pub data Cell { char: Char, style: Style }
 // The cells inside a panel's border, which begin with row A.
 pub data Panel { lines: List<List<Cell>> }
 
-pub fn cabinet_at(frame: Frame, place: Size) -> Panel { panel_at(frame, place % 3, place / 3) }
+pub fn cabinet_at(frame: Frame, place: Size) -> Panel {
+  panel_at(frame, 20 * (place % 3), place / 3)
+}
 
-pub fn copy_in(frame: Frame) -> Panel { panel_at(frame, 3, 0) }
+pub fn copy_in(frame: Frame) -> Panel { panel_at(frame, 60, 0) }
 
-pub fn queue_in(frame: Frame) -> Panel { panel_at(frame, 3, 1) }
+pub fn queue_in(frame: Frame) -> Panel { panel_at(frame, 60, 1) }
 
 pub fn replayed_job(frame: Frame) -> Panel { panel_at(frame, 0, 0, width: 23) }
 
-fn panel_at(frame: Frame, across: Size, level: Size, width: Size = 20) -> Panel {
+pub fn replays_copy(frame: Frame) -> Panel { panel_at(frame, 23, 0) }
+
+fn panel_at(frame: Frame, left: Size, level: Size, width: Size = 20) -> Panel {
   lines = frame.runs()[2 + 9 * level..9 + 9 * level].map(runs => {
     cells = runs.flat_map(run => run.text.char_list().map(char => Cell { char, style: run.style }))
-    copy cells[20 * across + 1..20 * across + width - 1]
+    copy cells[left + 1..left + width - 1]
   })
 
   Panel { lines }
@@ -51,7 +55,7 @@ pub fn Panel.dimmed_rows(self) -> Text {
   @rows_where(row => @lamp_cells(row).all(cell => cell.char is '•' | '·'))
 }
 
-pub fn Panel.matching_rows(self) -> Text { @rows_where(row => @line(row).ends_with("=")) }
+pub fn Panel.matching_rows(self) -> Text { @rows_where(row => @line(row).contains("=")) }
 
 pub fn Panel.bold_rows(self) -> Text { @rows_where(row => @lines[row][1].style.bold) }
 

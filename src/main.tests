@@ -58,6 +58,17 @@ test "a replay can be opened, played and left, from the real keys to the real sc
   expect main() == 0 and Stdout.out.contains("would have finished")
 }
 
+test "f freezes the minute that's on the real screen, just before and after it changes" {
+  run_as_written()
+  (pressed_at, minute) = each((63_499ms, 2), (63_501ms, 3))
+  Env.arguments = ["--night", "1"]
+  Stdin.after(1s, " + 4x ")
+  Stdin.after(62s, "\r- ")
+  Stdin.after(pressed_at, "f")
+  Stdin.after(65s, "qq")
+  expect main() == 0 and Stdout.out.contains("frozen at {minute}")
+}
+
 test "a night's number has to be a positive number" {
   Env.arguments = ["--night", each("0", "-3", "soon", "9223372036854775808")]
   expect main() == 2 and Terminal.mode is :normal

@@ -1,5 +1,6 @@
 // A job from the morning report, run again so that the player can study it. Every minute here is
 // the job's own, counted from 0 at its admission.
+import ./cabinet { FrozenCopy }
 import ./job { Job, Run }
 import ./machine { Lamps, Row, is_done_after, lamps_after, row_count }
 import ./night { Entry }
@@ -13,6 +14,8 @@ pub type Replay {
   pub readonly is_playing: Bool = false,
   pub speed: Speed,
   pub readonly charted_row: Row,
+  // The replay's own copy. What the night's copy did is in `entry`.
+  pub readonly frozen: FrozenCopy? = none,
 }
   // No key can lead to other lamps than the job's own.
   claim every minute in 0..@history.size { @history[minute] == lamps_of(@entry.run.job, minute) }
@@ -97,10 +100,15 @@ pub fn Replay.play_minute(edit self) {
   @minute += 1
 }
 
+pub fn Replay.freeze(edit self) {
+  if @shows_finish() { return }
+  @frozen = FrozenCopy { lamps: @history[@minute], age: @minute }
+}
+
 // Charts that row, or the nearer of A and E.
 pub fn Replay.chart(edit self, row: Int) { @charted_row = row.clamp(0, row_count - 1) }
 
-// Why the copy did or didn't catch a loop.
+// Why the night's copy did or didn't catch a loop.
 pub type CopyOutcome =
   | matched(at: Size)
   | never_frozen

@@ -18,6 +18,7 @@ const axis_row = chart_top + lamps_per_row
 pub fn draw(edit frame: Frame, replay: Replay) {
   draw_header(edit frame, replay)
   frame.put_frame(0, 1, job_panel(replay))
+  frame.put_frame(panel_size.0, 1, copy_panel(replay))
   draw_facts(edit frame, replay.entry)
   room.draw_advice(edit frame, 10, replay.entry.run.job.kind)
   draw_chart(edit frame, replay)
@@ -38,8 +39,10 @@ fn job_panel(replay: Replay) -> Frame {
   paint.border(edit panel, :light, faint, "{replay.entry.place + 1} {job.kind.title}", bright)
   room.draw_row_letters(edit panel, job.program.goal)
   lit_style = if replay.shows_finish() { green } else { amber }
-  room.draw_lamps(edit panel, replay.lamps_at(replay.minute), [false; row_count], lit_style)
-  panel.put(16, 1 + replay.charted_row, "<", ice)
+  lamps = replay.lamps_at(replay.minute)
+  room.draw_lamps(edit panel, lamps, [false; row_count], lit_style)
+  if replay.frozen is some(frozen) { room.mark_matching_rows(edit panel, frozen.lamps, lamps) }
+  panel.put(18, 1 + replay.charted_row, "<", ice)
   panel.put(2, 6, room.goal_text(job.program.goal), plain)
   if not replay.shows_finish() {
     panel.put(2, 7, "minute {replay.minute}", muted)
@@ -49,6 +52,19 @@ fn job_panel(replay: Replay) -> Frame {
     panel.put(2, 7, "would have finished", red)
   }
 
+  panel
+}
+
+fn copy_panel(replay: Replay) -> Frame {
+  title = "REPLAY'S COPY"
+  frozen = replay.frozen else return room.no_copy_panel(title)
+
+  var panel = paint.blank(room.panel_size)
+  paint.border(edit panel, :light, ice, title, ice)
+  room.draw_row_letters(edit panel, none)
+  room.draw_lamps(edit panel, frozen.lamps, [false; row_count], ice)
+  room.mark_matching_rows(edit panel, frozen.lamps, replay.lamps_at(replay.minute))
+  panel.put(2, 6, "frozen at {frozen.age}", plain)
   panel
 }
 
@@ -118,6 +134,7 @@ fn draw_keys(edit frame: Frame) {
     ("↑ ↓", "chart another row"),
   ])
   paint.key_help(edit frame, 23, [
+    ("f", "freeze a copy"),
     ("space", "play or pause"),
     ("- +", "speed"),
     ("Esc or q", "back to the report"),

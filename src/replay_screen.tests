@@ -1,6 +1,6 @@
 // Opens replays from the report, and reads them from the screen.
 import ./dealer
-import ./eyes { Chart, chart_in, facts_in, replayed_job }
+import ./eyes { Chart, chart_in, facts_in, replayed_job, replays_copy }
 import ./job { Job }
 import ./kinds { Kind }
 import ./machine { Goal, Lamps }
@@ -320,4 +320,63 @@ test "a working job's copy isn't explained" {
   var player = played([working(30)], [(5, "f"), (20, "x")])
   player.press(enter)
   expect player.facts() == "It was canceled at 20. Given the time, it finishes at 30."
+}
+
+// The minute that the replay's copy names, or none if there's no copy.
+fn Player.frozen_at(edit self) -> Int? {
+  (try replays_copy(@frame()).line(5).strip_prefix("frozen at ")).to_int()
+}
+
+fn Player.frozen_lamps(edit self) -> Lamps? { replays_copy(@frame()).lamps() }
+
+// The rows that have "=", on which the job and the copy have to agree.
+fn Player.matching_rows(edit self) -> Text {
+  rows = replayed_job(@frame()).matching_rows()
+  expect replays_copy(@frame()).matching_rows() == rows
+  rows
+}
+
+test "freezing, case 5: f does nothing at a finish" {
+  var player = night_one([(50, "4x")])
+  player.open("22:50 4 CIPHER")
+  at_fifty = player.lamps()
+  player.press("f" + right.repeat(3))
+  expect player.minute() == 53 and player.matching_rows() == "CE"
+  player.press(right)
+  expect player.matching_rows() == "" and player.status() == "would have finished"
+  player.press("f")
+  expect player.frozen_at() == 50 and player.frozen_lamps() == at_fifty
+}
+
+test "freezing, case 7: f takes the minute shown, and play goes on without losing a beat" {
+  var player = replaying()
+  player.press(home + " ")
+  player.wait(1375ms)
+  expect player.minute() == 2
+  shown = player.lamps()
+  player.press("f")
+  player.wait(125ms)
+  expect player.minute() == 3 and not player.is_paused()
+  expect player.frozen_at() == 2 and player.frozen_lamps() == shown
+}
+
+// The library runs a due timer before a key, and one frame then shows the result of both.
+test "f at the very instant of a new minute takes that minute" {
+  var player = replaying()
+  player.press(" ")
+  player.session.advance(500ms)
+  player.press("f")
+  expect player.minute() == 21 and player.frozen_at() == 21 and player.matching_rows() == "ABCDE"
+}
+
+test "a job that finished in the night can be frozen, but not at its finish" {
+  var player = played([working(30)], [])
+  player.press(enter)
+  opening = player.screen()
+  player.press("f")
+  expect player.screen() == opening and player.frozen_lamps() is none
+  player.press(left + "f")
+  expect player.frozen_at() == 29 and player.frozen_lamps() == [1, 0, 0, 0, 0]
+  player.press(home + "f")
+  expect player.frozen_at() == 0 and player.frozen_lamps() == [30, 0, 0, 0, 0]
 }

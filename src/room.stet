@@ -14,7 +14,7 @@ import ./speed { Speed }
 
 // The cabinets stand in two rows, with a column of other panels to their right.
 pub const cabinets_across = 3
-const panel_size = (20, 9)
+pub const panel_size = (20, 9)
 
 pub const row_letters = ["A", "B", "C", "D", "E"]
 
@@ -127,7 +127,7 @@ pub fn draw_row_letters(edit panel: Frame, goal: Goal?) {
 
 fn copy_panel(night: Night) -> Frame {
   holder = night.cabinets.find_where(cabinet => cabinet?.frozen is not none)
-  place = holder else return no_copy_panel()
+  place = holder else return no_copy_panel("FROZEN COPY")
   cabinet = night.cabinets[place] else panic("that cabinet has the copy")
   frozen = cabinet.frozen else panic("that cabinet has the copy")
 
@@ -146,9 +146,9 @@ fn copy_panel(night: Night) -> Frame {
   panel
 }
 
-fn no_copy_panel() -> Frame {
+pub fn no_copy_panel(title: Str) -> Frame {
   var panel = paint.blank(panel_size)
-  paint.border(edit panel, :light, faint, "FROZEN COPY", plain)
+  paint.border(edit panel, :light, faint, title, plain)
   for at, line in ["Press f to hold", "one pattern here", "and see whether", "it comes back."] {
     panel.put(2, 2 + at, line, muted)
   }
@@ -156,7 +156,7 @@ fn no_copy_panel() -> Frame {
   panel
 }
 
-fn mark_matching_rows(edit panel: Frame, frozen: Lamps, live: Lamps) {
+pub fn mark_matching_rows(edit panel: Frame, frozen: Lamps, live: Lamps) {
   for row, counter in frozen {
     if counter == live[row] { panel.put(16, 1 + row, "=", ice) }
   }

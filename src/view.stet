@@ -132,6 +132,7 @@ fn show_replay(edit open: Replay?) {
   if ui.is_pressed(:end) { replay.go_to(replay.last_minute()) }
   if ui.is_pressed(:up) { replay.chart(replay.charted_row - 1) }
   if ui.is_pressed(:down) { replay.chart(replay.charted_row + 1) }
+  if ui.is_pressed(:char('f')) { replay.freeze() }
   if ui.is_pressed(:char(' ')) { replay.toggle_play() }
   speed_keys(edit replay.speed)
   if replay.is_playing and ui.every("replay", replay.speed.minute) { replay.play_minute() }
