@@ -16,6 +16,8 @@ pub type Replay {
   pub readonly charted_row: Row,
   // The replay's own copy. What the night's copy did is in `entry`.
   pub readonly frozen: FrozenCopy? = none,
+  // The minute in which that copy's pattern first came back, and so the job got its mark.
+  pub readonly matched_at: Size? = none,
 }
   // No key can lead to other lamps than the job's own.
   claim every minute in 0..@history.size { @history[minute] == lamps_of(@entry.run.job, minute) }
@@ -82,10 +84,24 @@ pub fn Replay.shows_finish(self) -> Bool {
   @entry.run.job.fate == :finishes(@minute)
 }
 
-// Pauses at that minute, or at the nearer end.
+// Pauses at that minute, or at the nearer end. This goes a minute at a time, so that a jump can't
+// carry the copy past a repeat.
 pub fn Replay.go_to(edit self, minute: Int) {
-  @minute = minute.clamp(0, @last_minute())
+  target = minute.clamp(0, @last_minute())
   @is_playing = false
+  while @minute != target { @step_to(@minute + (target - @minute).sign()) }
+}
+
+fn Replay.step_to(edit self, minute: Size) {
+  require minute <= @last_minute(), (minute - @minute).abs() == 1
+
+  if minute == @last_minute() { @is_playing = false }
+  @minute = minute
+
+  // Even a working job matches its copy in the minute that was frozen, so that's no repeat.
+  if @frozen is some(frozen) and minute != frozen.age and @history[minute] == frozen.lamps {
+    if @matched_at is none { @matched_at = minute }
+  }
 }
 
 // At the end, there's nothing left to play.
@@ -96,13 +112,13 @@ pub fn Replay.play_minute(edit self) {
 
   claim @minute == old @minute + 1 and @is_playing == (@minute < @last_minute())
 
-  @is_playing = @minute + 1 < @last_minute()
-  @minute += 1
+  @step_to(@minute + 1)
 }
 
 pub fn Replay.freeze(edit self) {
   if @shows_finish() { return }
   @frozen = FrozenCopy { lamps: @history[@minute], age: @minute }
+  @matched_at = none
 }
 
 // Charts that row, or the nearer of A and E.

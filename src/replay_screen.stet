@@ -52,6 +52,8 @@ fn job_panel(replay: Replay) -> Frame {
     panel.put(2, 7, "would have finished", red)
   }
 
+  // This goes in the border, so that the minute stays on show.
+  if replay.matched_at is not none { panel.put(1, 8, " REPEATS FOREVER ", red) }
   panel
 }
 
@@ -65,6 +67,12 @@ fn copy_panel(replay: Replay) -> Frame {
   room.draw_lamps(edit panel, frozen.lamps, [false; row_count], ice)
   room.mark_matching_rows(edit panel, frozen.lamps, replay.lamps_at(replay.minute))
   panel.put(2, 6, "frozen at {frozen.age}", plain)
+  if replay.matched_at is some(minute) {
+    panel.put(2, 7, "matched at {minute}", red)
+  } else {
+    panel.put(2, 7, "no repeat yet", muted)
+  }
+
   panel
 }
 
