@@ -4,7 +4,7 @@ import ./eyes { Chart }
 import ./machine { Lamps }
 import ./plain_night { PlainCabinet }
 
-pub type ReplayKey = left | right | page_up | page_down | home | end | up | down
+pub type ReplayKey = left | right | page_up | page_down | home | end | up | down | freeze
 
 pub data PlainReplay {
   cabinet: PlainCabinet,
@@ -12,6 +12,8 @@ pub data PlainReplay {
   timeline: List<Lamps>,
   minute: Int,
   row: Int,
+  // Every minute that was shown since the last freeze, beginning with the frozen one.
+  stops: List<Int> = [],
 }
 
 // `ended_at` is a minute of the night.
@@ -46,7 +48,34 @@ pub fn PlainReplay.press(edit self, key: ReplayKey) {
     :end => @minute = last
     :up => @row = max(@row - 1, 0)
     :down => @row = min(@row + 1, 4)
+    :freeze => if not @cabinet.job.program.goal.is_met(@timeline[@minute]) { @stops = [@minute] }
   }
+
+  if not @stops.is_empty() { @stops.push(@minute) }
+}
+
+pub fn PlainReplay.frozen_lamps(self) -> Lamps? { @timeline[try @stops.first()] }
+
+pub fn PlainReplay.matching_rows(self) -> Text {
+  var letters = ""
+  for row, letter in ["A", "B", "C", "D", "E"] {
+    if @frozen_lamps() is some(lamps) and lamps[row] == @timeline[@minute][row] {
+      letters.add(letter)
+    }
+  }
+
+  letters
+}
+
+pub fn PlainReplay.matched_at(self) -> Int? {
+  for at in 1..@stops.size {
+    (from, to) = (@stops[at - 1], @stops[at])
+    passed = List.filled_by((to - from).abs() + 1, offset => min(from, to) + offset)
+    repeats = passed.filter(minute => minute != @stops[0] and @timeline[minute] == @frozen_lamps())
+    if repeats.min_by(minute => (minute - from).abs()) is some(first) { return first }
+  }
+
+  none
 }
 
 pub fn PlainReplay.status(self) -> Text {

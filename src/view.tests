@@ -1,5 +1,5 @@
 import ./dealer
-import ./eyes { cabinet_at, chart_in, copy_in, facts_in, queue_in, replayed_job }
+import ./eyes { cabinet_at, chart_in, copy_in, facts_in, queue_in, replayed_job, replays_copy }
 import ./kinds { Kind }
 import ./night { Night, Place }
 import ./plain_night { PlainNight }
@@ -473,6 +473,7 @@ table bytes_of(key: ReplayKey) -> Str {
   :end       => end
   :up        => up
   :down      => down
+  :freeze    => "f"
 }
 
 fn Player.compare_replay_screens(edit self, plain: PlainReplay) {
@@ -483,6 +484,17 @@ fn Player.compare_replay_screens(edit self, plain: PlainReplay) {
   expect panel.line(6) == plain.status()
   expect facts_in(frame) == plain.facts()
   expect chart_in(frame) == plain.chart()
+
+  frozen = replays_copy(frame)
+  matched_at = plain.matched_at()
+  expect frozen.lamps() == plain.frozen_lamps()
+  expect panel.matching_rows() == plain.matching_rows()
+  expect frame.text().contains("REPEATS FOREVER") == (matched_at is not none)
+  if plain.stops.first() is some(frozen_at) {
+    expect frozen.matching_rows() == plain.matching_rows() and frozen.dimmed_rows() == ""
+    expect frozen.line(5) == "frozen at {frozen_at}"
+    expect frozen.line(6) == (matched_at.map(minute => "matched at {minute}") else "no repeat yet")
+  }
 }
 
 // Presses these keys in the selected job's replay and in its plain version, and then leaves it.
@@ -579,9 +591,30 @@ test "play shows the same lamps as the plain version, in every minute" {
   var replay = PlainReplay.new(plain.canceled[0].1, 20)
   player.press(enter + home + "+ ")
   replay.press(:home)
+  if each(false, true) {
+    player.press("f")
+    replay.press(:freeze)
+  }
+
   for _ in 0..replay.timeline.size + 2 {
     player.compare_replay_screens(replay)
     player.wait(125ms)
     replay.press(:right)
   }
+}
+
+type ManyReplayKeys = List<ReplayKey> where it.size <= 40
+
+// A few keys seldom freeze a copy, meet its repeat and then try again.
+test "a replay's copy agrees with a plain version over many tries" (
+  number: u16,
+  minutes: Pause,
+  keys: ManyReplayKeys,
+) {
+  set_time_limit(120s)
+  jobs = copy dealer.deal(number + 1)[..2]
+  var player = playing(jobs), plain = PlainNight.new(jobs)
+  moves: List<Move> = [:freeze, :wait(minutes), :cancel]
+  for move in moves { player.follow(edit plain, move) }
+  player.compare_reports(edit plain, [ReplayKey.left, :freeze] + keys)
 }
