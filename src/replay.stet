@@ -2,7 +2,7 @@
 // the job's own, counted from 0 at its admission.
 import ./cabinet { FrozenCopy }
 import ./job { Job, Run }
-import ./machine { Lamps, Row, is_done_after, lamps_after, row_count }
+import ./machine { Lamps, Row, is_done_after, lamps_after, never_finishes, row_count }
 import ./night { Entry }
 import ./speed { Speed }
 
@@ -25,9 +25,40 @@ pub type Replay {
   claim @minute < @history.size
   // Play stops at the end.
   claim if @is_playing { @minute < @history.size - 1 }
+  // Nothing that's done here changes what the night did, or what became of its copy.
   claim every method { @entry == old @entry }
+  // The copy has the job's lamps at the minute that it names.
+  claim if @frozen is some(frozen) {
+    frozen.age < @history.size and frozen.lamps == lamps_of(@entry.run.job, frozen.age)
+  }
+  // A mark names a true repeat of the present copy.
+  claim if @matched_at is some(minute) { is_repeat(@entry.run.job, @frozen, minute) }
+  // A working job is never called a loop.
+  claim if @matched_at is not none { never_finishes(@entry.run.job.program, @entry.run.job.start) }
+  // A repeat is never on show without the mark.
+  claim if is_repeat(@entry.run.job, @frozen, @minute) { @matched_at is not none }
 
 spec fn lamps_of(job: Job, minute: Int) -> Lamps { lamps_after(job.program, job.start, minute) }
+
+spec fn is_repeat(job: Job, frozen: FrozenCopy?, minute: Int) -> Bool {
+  frozen is some(held) and minute != held.age and lamps_of(job, minute) == lamps_of(job, held.age)
+}
+
+spec fn is_between(minute: Int, from: Int, to: Int) -> Bool {
+  from <= minute <= to or to <= minute <= from
+}
+
+// The copy stays, and so does a mark. Otherwise the first repeat on the way gives the mark.
+spec fn keeps_watch(before: Replay, after: Replay) -> Bool {
+  if after.frozen != before.frozen { return false }
+  if before.matched_at is not none { return after.matched_at == before.matched_at }
+  reached = after.matched_at else after.minute
+  is_between(reached, before.minute, after.minute) and every minute: Int {
+    if is_between(minute, before.minute, reached) {
+      is_repeat(before.entry.run.job, before.frozen, minute) == (after.matched_at == minute)
+    }
+  }
+}
 
 // A loop ends at its first repeat or a whole loop after the opening minute, whichever is later.
 spec fn is_last_minute(opening: Run, minute: Int) -> Bool {
@@ -40,6 +71,7 @@ spec fn is_last_minute(opening: Run, minute: Int) -> Bool {
 pub fn Replay.new(take entry: Entry, speed: Speed) -> Replay {
   claim result.entry == entry and result.minute == entry.run.age
   claim not result.is_playing and result.speed == speed
+  claim result.frozen is none and result.matched_at is none
 
   // It opens on the lamps that the cabinet last showed.
   claim result.lamps_at(result.minute) == entry.run.lamps
@@ -87,42 +119,76 @@ pub fn Replay.shows_finish(self) -> Bool {
 // Pauses at that minute, or at the nearer end. This goes a minute at a time, so that a jump can't
 // carry the copy past a repeat.
 pub fn Replay.go_to(edit self, minute: Int) {
+  claim @minute == minute.clamp(0, @last_minute()) and not @is_playing
+  claim keeps_watch(old self, self)
+
   target = minute.clamp(0, @last_minute())
   @is_playing = false
-  while @minute != target { @step_to(@minute + (target - @minute).sign()) }
+  while @minute != target {
+    invariant @entry == old @entry and not @is_playing
+    invariant is_between(@minute, old @minute, target) and keeps_watch(old self, self)
+
+    @step_to(@minute + (target - @minute).sign())
+  }
 }
 
 fn Replay.step_to(edit self, minute: Size) {
   require minute <= @last_minute(), (minute - @minute).abs() == 1
+
+  claim @minute == minute and keeps_watch(old self, self)
+  claim @is_playing == (old @is_playing and minute < @last_minute())
 
   if minute == @last_minute() { @is_playing = false }
   @minute = minute
 
   // Even a working job matches its copy in the minute that was frozen, so that's no repeat.
   if @frozen is some(frozen) and minute != frozen.age and @history[minute] == frozen.lamps {
+    spec job = @entry.run.job
+    proof machine.repeat_means_endless(
+      job.program,
+      job.start,
+      min(minute, frozen.age),
+      max(minute, frozen.age),
+    )
     if @matched_at is none { @matched_at = minute }
   }
 }
 
 // At the end, there's nothing left to play.
-pub fn Replay.toggle_play(edit self) { @is_playing = not @is_playing and @minute < @last_minute() }
+pub fn Replay.toggle_play(edit self) {
+  claim keeps_watch(old self, self)
+
+  @is_playing = not @is_playing and @minute < @last_minute()
+}
 
 pub fn Replay.play_minute(edit self) {
   require @is_playing
 
   claim @minute == old @minute + 1 and @is_playing == (@minute < @last_minute())
+  claim keeps_watch(old self, self)
 
   @step_to(@minute + 1)
 }
 
 pub fn Replay.freeze(edit self) {
+  claim @minute == old @minute and @is_playing == old @is_playing
+  claim if @shows_finish() {
+    identical(self, old self)
+  } else {
+    @frozen?.age == @minute and @matched_at is none
+  }
+
   if @shows_finish() { return }
   @frozen = FrozenCopy { lamps: @history[@minute], age: @minute }
   @matched_at = none
 }
 
 // Charts that row, or the nearer of A and E.
-pub fn Replay.chart(edit self, row: Int) { @charted_row = row.clamp(0, row_count - 1) }
+pub fn Replay.chart(edit self, row: Int) {
+  claim keeps_watch(old self, self)
+
+  @charted_row = row.clamp(0, row_count - 1)
+}
 
 // Why the night's copy did or didn't catch a loop.
 pub type CopyOutcome =
