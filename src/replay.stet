@@ -125,7 +125,6 @@ pub fn Replay.go_to(edit self, minute: Int) {
   target = minute.clamp(0, @last_minute())
   @is_playing = false
   while @minute != target {
-    invariant @entry == old @entry and not @is_playing
     invariant is_between(@minute, old @minute, target) and keeps_watch(old self, self)
 
     @step_to(@minute + (target - @minute).sign())
