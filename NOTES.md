@@ -39,3 +39,4 @@
 - A replay always says how and when the job ended, and when it finishes, or when its loop begins and first repeats. For a loop it explains the night's copy by the first of these that fits: it matched, with the minute of the job's first mark; the job was never frozen; its last copy was frozen before the loop began, with that minute; or that copy was given up too soon, with the minutes when it was frozen and would have matched.
 - A replay has one copy of its own. It opens with no copy and no mark, and both go when it's left. f freezes the minute shown and takes the mark away, even if that minute is already the copy's. It doesn't pause. It does nothing at a finish, reached in the night or not, but works at the end of a loop's replay.
 - A replay's copy is compared with every other minute that's reached or jumped over, forward or back. The first one that matches marks the job, and the copy names that minute until the next freeze. "=" always compares the copy with the minute shown.
+- If f arrives in the instant between a minute falling due and its being drawn, it freezes that new minute.

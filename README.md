@@ -34,19 +34,21 @@ It needs a terminal of at least 80 by 24.
 A finished job earns a point for each minute that it ran, and a canceled job earns nothing. A match with the copy is a sure sign of a loop. No match may only mean that you froze it before the loop began, which can take an hour. The copy is too slow to check every job, so a good score takes reading the lamps. The report shows how close each canceled job was. It also rates you against an operator who cancels nothing, and one who cancels every loop on sight.
 
 ## Replays
-In the report, Up, Down, Page Up and Page Down choose a job, and Enter replays it. A replay says how the job ended, when it finishes or where its loop lies, and why your copy did or didn't catch a loop. Its minutes are the job's own, counted from its admission. The chart has a line for each lamp of one row, so a stuck lamp makes a stripe.
+In the report, Up, Down, Page Up and Page Down choose a job, and Enter replays it. A replay says how the job ended, when it finishes or where its loop lies, and why the night's copy did or didn't catch a loop. Its minutes are the job's own, counted from its admission. The chart has a line for each lamp of one row, so a stuck lamp makes a stripe.
+
+A replay has a copy of its own, so you can try again. Rows that are the same in the copy and in the minute shown get an "=". If you reach or jump over another minute with the copy's pattern, forward or back, the job is marked REPEATS FOREVER until you freeze again. The copy and the mark go when you leave.
 
 ```
  REPLAY  minute 72 of 96    ━━━━━━━━━━━━━━━━━━────── steady   PAUSED
-╭ 6 PAYROLL ──────────╮
-│ A ○ ○ ○ ○ ○ ○       │  It was canceled at 72.
-│ B ● ○ ○ ○ ○ ○       │  Its loop begins at 0 and first repeats at 24.
-│ C ○ ○ ○ ● ○ ●       │
-│ D ● ○ ● ● ● ●       │  Your last copy, frozen at 10, was given up too soon.
-│ E ● ● ● ○ ● ○ <     │  It would have matched at 34.
-│ until E is dark     │
-│ minute 72           │  Minutes are counted from the job's admission.
-╰─────────────────────╯
+╭ 6 PAYROLL ──────────╮╭ REPLAY'S COPY ───╮ It was canceled at 72.
+│ A ○ ○ ○ ○ ○ ○ =     ││ A ○ ○ ○ ○ ○ ○ =  │ Its loop begins at 0
+│ B ● ○ ○ ○ ○ ○ =     ││ B ● ○ ○ ○ ○ ○ =  │ and first repeats at 24.
+│ C ○ ○ ○ ● ○ ● =     ││ C ○ ○ ○ ● ○ ● =  │
+│ D ● ○ ● ● ● ● =     ││ D ● ○ ● ● ● ● =  │ THE NIGHT'S COPY
+│ E ● ● ● ○ ● ○ = <   ││ E ● ● ● ○ ● ○ =  │ Your last copy, frozen at 10,
+│ until E is dark     ││ frozen at 48     │ was given up too soon.
+│ minute 72           ││ matched at 72    │ It would have matched at 34.
+╰ REPEATS FOREVER ────╯╰──────────────────╯
  PAYROLL: Its row counts down, and may overshoot. Beware a lamp that stays lit.
 
  Row E from minute 0 to 72, with its leftmost lamp on top
@@ -58,6 +60,7 @@ In the report, Up, Down, Page Up and Page Down choose a job, and Enter replays i
  6  ·········································································
     ┬─────────┬─────────┬─────────┬─────────┬─────────┬─────────┬─────────┬──
     0         10        20        30        40        50        60        70
+    Minutes are counted from the job's admission.
 ```
 
 | Key | What it does |
@@ -66,6 +69,7 @@ In the report, Up, Down, Page Up and Page Down choose a job, and Enter replays i
 | Page Up and Page Down | Go ten minutes back or forward |
 | Home and End | Go to the ends |
 | Space, - and + | Play or pause, slow down and speed up |
+| f | Freeze a copy of the minute shown, unless the job finishes in it |
 | Up and Down | Chart another row |
 | Escape or q | Return to the report |
 
@@ -78,18 +82,20 @@ In the report, Up, Down, Page Up and Page Down choose a job, and Enter replays i
 - A finished job stays on show for exactly three minutes, with its lamps, its copy and its dimming left as they were.
 - No job is lost or run twice. Each one is always waiting, running or in the log, and only one of those.
 - The score rises by a job's length in the minute that it finishes, and at no other time. Canceling a job logs it and earns nothing.
-- The frozen copy marks its job when every lamp matches, and at no other time. So it never marks a working job, and never misses a repeat of its pattern.
-- Freezing takes the one copy of the chosen job's lamps, and dimming switches one row of one cabinet. Neither changes any job, a mark, the queue, the log or the clock.
+- In the room, the frozen copy marks its job when every lamp matches, and at no other time. So it never marks a working job, and never misses a repeat of its pattern.
+- In the room, freezing takes the one copy of the chosen job's lamps, and dimming switches one row of one cabinet. Neither changes any job, a mark, the queue, the log or the clock.
 - The room's drawing doesn't give a fate away. Two rooms are drawn alike, down to the colors, if they have the same kinds, goals, lamps, ages, times on show, copy, marks, dimming, clock, score, last log line and controls.
 - The report is made at dawn, from the night as it ended. It has the score and every canceled or finished job in the log, and each canceled job gets a line in the morning's list. The minutes that it gives a job to finish are exact. One that it calls endless is, and the loop's length is its shortest.
 - A replay has its job's true lamps for every minute, however you move through it. It opens paused on the minute and the lamps that the job ended with. Its last minute is the job's finish, or for a loop, the later of its first repeat and one whole loop after the opening.
-- A job that's canceled or meets the dawn reaches the report with the minute of its last freeze and the minute when it got its mark. A replay's account of the copy goes by those, and a match comes first. A copy that's said to be from before the loop could never have matched. One that's said to be given up would have matched on the very minute given, and no sooner.
+- A job that's canceled or meets the dawn reaches the report with the minute of its last freeze and the minute when it got its mark. A replay's account of the night's copy goes by those, and a match comes first. A copy that's said to be from before the loop could never have matched. One that's said to be given up would have matched on the very minute given, and no sooner.
+- A replay opens with no copy and no mark. Freezing takes the minute shown and clears the mark, without pausing, and does nothing at a finish. However you move, the copy stays, and has the job's true lamps for the minute that it names. Nothing that's done in a replay changes its record of the night's copy.
+- A replay's copy marks its job at the first other minute with the same lamps that you reach or jump over, and at no other time. So it never marks a working job, and never misses a repeat. The mark stays until the next freeze.
 
 These are about calls that return. Overflow and indexes are checked at run time where the compiler can't rule them out, and nothing is proved never to panic.
 
 ## What's only tested
-- **What the screen shows.** The proof about the room says what can't affect it, and not that it's right. Tests read back every pattern of every row, dimmed or not, the lamps' contrast, the words for every goal, and the copy's age. They also read the report's lines, and a replay's lamps, chart and words. The proofs about replays stop short of the drawing.
-- **The keys, the timer and the choice of screen,** including that they don't give a fate away. Generated games on dealt nights are compared with a plain version of the rules, after each move and in the morning, when every listed job is selected and replayed. That's also what checks that Enter opens the selected job, and that replaying changes nothing else.
+- **What the screen shows.** The proof about the room says what can't affect it, and not that it's right. Tests read back every pattern of every row, dimmed or not, the lamps' contrast, the words for every goal, and the copy's age. They also read the report's lines, and a replay's lamps, copy, "=" signs, mark, chart and words. The proofs about replays stop short of the drawing.
+- **The keys, the timer and the choice of screen,** including that they don't give a fate away. Generated games on dealt nights are compared with a plain version of the rules, after each move and in the morning, when every listed job is selected and replayed. That's also what checks that Enter opens the selected job, and that replaying changes nothing else, whatever you freeze.
 - **The machine's operations and goals.** The proofs and the plain version both take these as given.
 - **That dealing ends,** that the game plays the night that was dealt, and that a job's kind or its place in the queue doesn't settle its fate.
 - **The rest of the report:** the order of its list, the time and cabinet of a finished job, that it lists every job that's still running at dawn, the two rivals' scores and the rating.
