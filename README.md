@@ -74,24 +74,36 @@ A replay has a copy of its own, so you can try again. Rows that are the same in 
 | Escape or q | Return to the report |
 
 ## What's proved
-- A job whose lamps repeat exactly will never finish.
-- Every job's fate is true. One that's said to finish does so on that very minute. One that's said to loop never finishes, and first repeats when its fate says.
-- A night is dealt 96 jobs, and each hand of six has one of every kind and two to four loops. A working job takes 30 to 180 minutes. A loop is 18 to 72 minutes long, and begins within the job's first hour. The dealer gets this by running each draft and throwing out the unfair ones, so it isn't proved to come to an end.
-- A job that's left alone takes one step each minute.
-- Every job that's admitted comes from the front of the queue and leaves it, whether at the start, after a cancel or after a finished job. It starts with no copy, mark or dimming.
-- A finished job stays on show for exactly three minutes, with its lamps, its copy and its dimming left as they were.
-- No job is lost or run twice. Each one is always waiting, running or in the log, and only one of those.
-- The score rises by a job's length in the minute that it finishes, and at no other time. Canceling a job logs it and earns nothing.
-- In the room, the frozen copy marks its job when every lamp matches, and at no other time. So it never marks a working job, and never misses a repeat of its pattern.
-- In the room, freezing takes the one copy of the chosen job's lamps, and dimming switches one row of one cabinet. Neither changes any job, a mark, the queue, the log or the clock.
-- The room's drawing doesn't give a fate away. Two rooms are drawn alike, down to the colors, if they have the same kinds, goals, lamps, ages, times on show, copy, marks, dimming, clock, score, last log line and controls.
-- The report is made at dawn, from the night as it ended. It has the score and every canceled or finished job in the log, and each canceled job gets a line in the morning's list. The minutes that it gives a job to finish are exact. One that it calls endless is, and the loop's length is its shortest.
-- A replay has its job's true lamps for every minute, however you move through it. It opens paused on the minute and the lamps that the job ended with. Its last minute is the job's finish, or for a loop, the later of its first repeat and one whole loop after the opening.
-- A job that's canceled or meets the dawn reaches the report with the minute of its last freeze and the minute when it got its mark. A replay's account of the night's copy goes by those, and a match comes first. A copy that's said to be from before the loop could never have matched. One that's said to be given up would have matched on the very minute given, and no sooner.
-- A replay opens with no copy and no mark. Freezing takes the minute shown and clears the mark, without pausing, and does nothing at a finish. However you move, the copy stays, and has the job's true lamps for the minute that it names. Nothing that's done in a replay changes its record of the night's copy.
-- A replay's copy marks its job at the first other minute with the same lamps that you reach or jump over, and at no other time. So it never marks a working job, and never misses a repeat. The mark stays until the next freeze.
+These are proved of the game's rules. That each key does the right thing, and that the screen shows the right answer, is only tested.
 
-These are about calls that return. Overflow and indexes are checked at run time where the compiler can't rule them out, and nothing is proved never to panic.
+**Jobs**
+- A job whose lamps repeat exactly will never finish.
+- Every job's fate is true. A working job finishes on the very minute given. A loop never finishes, and first repeats on the very minute given.
+- A night is dealt 96 jobs, in groups of six. Each group has one job of every kind, and two to four loops.
+- A working job takes 30 to 180 minutes. A loop is 18 to 72 minutes long, and begins within the job's first hour. The dealer makes random jobs until one fits these limits, so dealing isn't proved to end.
+
+**The night**
+- A job that's left alone takes one step each minute.
+- Jobs are admitted from the front of the queue, and start with no copy, mark or dimming.
+- A finished job stays on show for exactly three minutes, with its last lamps. Its copy and its dimming stay too, unless you change them.
+- No job is lost or run twice. Each is either waiting, running, or recorded as finished or canceled.
+- The score rises by a job's length in the minute that it finishes, and at no other time. A canceled job earns nothing.
+- The frozen copy marks its job REPEATS FOREVER when all of its lamps come back, and at no other time. So it never marks a working job, and misses no repeat while you hold it.
+- Freezing moves the one copy to the chosen running job, and dimming switches one row of one cabinet. Neither changes a job, a mark, the queue, the score or the clock.
+- The room's drawing doesn't give a fate away, even by a color. It depends only on the jobs' kinds, goals, lamps and times, the copy, the marks, the dimming, the clock, the score, the last job to end and your controls.
+
+**The report**
+- The report is made at dawn, with the night's score and every job that finished or was canceled. Each canceled job gets a line in its list. That the other jobs get one is only tested.
+- The minutes that a job still needed are exact. A job that's called endless never finishes, and its loop is no shorter than the report says.
+
+**Replays**
+- A replay has its job's true lamps for every minute, however you move. It opens paused, where the night left the job.
+- A working job's replay ends at its finish. A loop's ends at its first repeat or one whole loop after the opening minute, whichever is later.
+- For a loop, a replay knows when you last froze it in the night and when it was marked, and tells of a match if there was one. A copy that it says was frozen before the loop began could never have matched. One that it says was given up too soon would first have matched on the very minute given. Nothing that you do in the replay changes this account.
+- A replay opens with no copy of its own and no mark. Freezing takes the minute shown and clears the mark, without pausing, and does nothing at a finish. However you then move, the copy keeps that minute's true lamps.
+- A replay's copy marks its job as soon as you reach or jump over another minute with the same lamps, and at no other time. So it never marks a working job. The mark stays until the next freeze. A loop can still go unmarked, since the replay may end before your copy's pattern comes back.
+
+None of this proves that the program never crashes. Overflow and indexes are checked at run time where the compiler can't rule them out.
 
 ## What's only tested
 - **What the screen shows.** The proof about the room says what can't affect it, and not that it's right. Tests read back every pattern of every row, dimmed or not, the lamps' contrast, the words for every goal, and the copy's age. They also read the report's lines, and a replay's lamps, copy, "=" signs, mark, chart and words. The proofs about replays stop short of the drawing.
