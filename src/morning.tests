@@ -1,6 +1,8 @@
 // Reads the morning report from the screen, and leaves it.
+import extra/tui { Event }
 import ./dealer
 import ./player { Player, down, enter, escape, playing }
+import ./samples { looping, working }
 
 const question = "Leave this report? It can't be opened again."
 
@@ -46,4 +48,23 @@ test "leaving, case 2: n asks before another night" {
   player.press("ny")
   header = player.screen().lines()[0].words().map(word => copy word)
   expect header.has("22:00") and header.has(speed) and not player.session.has_quit()
+}
+
+type Choices = List<u8> where it.size <= 60
+
+// Each key is one that the screen listens for, so a key that's added later is tried too.
+test "only y at the question loses the report" (choices: Choices) {
+  var player = playing([looping(9), working(20)])
+  player.wait_for_morning()
+  report = copy player.app.screen
+  for choice in choices {
+    is_asking = player.screen().contains(question)
+    events = player.session.active_events()
+    event = events[choice % events.size]
+    player.session.send_event(event)
+    player.wait(125ms)
+    is_lost = player.session.has_quit() or player.app.screen != report
+    expect is_lost == (is_asking and event == Event.key(:char('y'), :plain))
+    if is_lost { return }
+  }
 }
