@@ -17,6 +17,7 @@
 10. Replaying never changes the report, and earns nothing.
 11. A replay's copy shows exactly the job's lamps at the minute that it names, however I move afterwards.
 12. Nothing that I freeze in a replay changes the report, or what a replay says became of the night's copy.
+13. While the report or a replay is on show, only y at the question, or Ctrl-C, loses the report.
 
 ## Other rules
 - A night runs from 22:00 to 06:00, and a job takes one step a minute. A minute lasts half a second, or a whole one when slow and an eighth when fast.
@@ -28,7 +29,8 @@
 - The copy compares all five rows, dimmed or not. In the room, a job keeps its mark when the copy moves on. The copy, the mark and the dimming all leave with their job.
 - Freezing, dimming and canceling work while the night is paused.
 - The night waits during the briefing, during the question about quitting, and while the terminal is too small. Quitting before dawn gives no report. Nothing is saved.
-- q asks first in the room, and in the help after 22:00. It quits at once in the help at 22:00, on the report, and while the terminal is too small, even if a replay is open.
+- q asks first in the room, and in the help after 22:00. It quits at once in the help at 22:00, and while the terminal is too small, even if the report or a replay is open. Ctrl-C always ends the game at once.
+- On the report, q and n ask "Leave this report? It can't be opened again." in place of the row of keys. y then quits, or starts another night in the room at the same speed. n or Escape returns to the report as it was, and other keys do nothing, q included.
 - The rival who sees every fate cancels only loops, so that score can be beaten.
 - A score at or below that of canceling nothing gets one of the two lowest ratings. Above that, the rating rises at 45%, 60% and 75% of the score for seeing every fate.
 - One job in the report is selected, at first the top one. The list scrolls to keep it in view, with any headings next to it. Page Up and Page Down move about a screen, and never scroll past a line unseen. Leaving a replay returns to the report as it was.

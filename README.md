@@ -31,7 +31,7 @@ It needs a terminal of at least 80 by 24.
 | Space, - and + | Pause, slow down and speed up |
 | ? and q | Help and quit |
 
-A finished job earns a point for each minute that it ran, and a canceled job earns nothing. A match with the copy is a sure sign of a loop. No match may only mean that you froze it before the loop began, which can take an hour. The copy is too slow to check every job, so a good score takes reading the lamps. The report shows how close each canceled job was. It also rates you against an operator who cancels nothing, and one who cancels every loop on sight.
+A finished job earns a point for each minute that it ran, and a canceled job earns nothing. A match with the copy is a sure sign of a loop. No match may only mean that you froze it before the loop began, which can take an hour. The copy is too slow to check every job, so a good score takes reading the lamps. The report shows how close each canceled job was. It also rates you against an operator who cancels nothing, and one who cancels every loop on sight. There, n starts another night and q quits. Each asks first, since a report can't be opened again.
 
 ## Replays
 In the report, Up, Down, Page Up and Page Down choose a job, and Enter replays it. A replay says how the job ended, when it finishes or where its loop lies, and why the night's copy did or didn't catch a loop. Its minutes are the job's own, counted from its admission. The chart has a line for each lamp of one row, so a stuck lamp makes a stripe.
@@ -107,7 +107,7 @@ None of this proves that the program never crashes. Overflow and indexes are che
 
 ## What's only tested
 - **What the screen shows.** The proof about the room says what can't affect it, and not that it's right. Tests read back every pattern of every row, dimmed or not, the lamps' contrast, the words for every goal, and the copy's age. They also read the report's lines, and a replay's lamps, copy, "=" signs, mark, chart and words. The proofs about replays stop short of the drawing.
-- **The keys, the timer and the choice of screen,** including that they don't give a fate away. Generated games on dealt nights are compared with a plain version of the rules, after each move and in the morning, when every listed job is selected and replayed. That's also what checks that Enter opens the selected job, and that replaying changes nothing else, whatever you freeze.
+- **The keys, the timer and the choice of screen,** including that they don't give a fate away. Generated games on dealt nights are compared with a plain version of the rules, after each move and in the morning, when every listed job is selected and replayed. That's also what checks that Enter opens the selected job, and that replaying changes nothing else, whatever you freeze. Generated runs of keys check that only y at the question leaves the report.
 - **The machine's operations and goals.** The proofs and the plain version both take these as given.
 - **That dealing ends,** that the game plays the night that was dealt, and that a job's kind or its place in the queue doesn't settle its fate.
 - **The rest of the report:** the order of its list, the time and cabinet of a finished job, that it lists every job that's still running at dawn, the two rivals' scores and the rating.

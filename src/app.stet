@@ -18,6 +18,12 @@ pub type Screen = briefing | room | confirming_quit | morning(Report)
 // have scrolled out of sight.
 pub data ListPosition { selected: Size = 0, scroll: Size = 0 }
 
+// The ways to leave the morning report, which can't be opened again.
+pub table Exit  | label: Str {
+  quit          | "quit"
+  another_night | "another night"
+}
+
 pub data App {
   number: NightNumber,
   dealt: List<Job>,
@@ -26,6 +32,8 @@ pub data App {
   report_position: ListPosition = ListPosition {},
   // While this is open, it's shown in place of the morning report.
   replay: Replay? = none,
+  // While this is set, the morning report asks whether to leave that way.
+  leaving: Exit? = none,
   selected: Place = 0,
   speed: Speed = :steady,
   is_paused: Bool = false,

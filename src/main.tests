@@ -25,6 +25,13 @@ test "Ctrl-C isn't a success" {
   expect main() == 130
 }
 
+test "Ctrl-C ends the game at once on the report, in a replay and at the question" {
+  run_as_written()
+  Stdin.after(1s, " +")
+  Stdin.after(62s, each("\x03", "\r\x03", "q\x03", "n\x03"))
+  expect main() == 130 and Stdout.out.contains("Your rating")
+}
+
 test "the terminal is put back after SIGTERM" {
   run_as_written()  // If the signal were lost, the program would rightly keep running.
   Signals.after(1s, :term)
@@ -42,9 +49,8 @@ test "a night that's left alone takes four minutes, and ends in the report" {
   Env.arguments = ["--night", "1"]
   Stdin.after(1s, " ")
   Stdin.after(242s, "q")
-
-  // In the room, q would only ask a question.
-  expect main() == 0
+  Stdin.after(243s, "y")
+  expect main() == 0 and Stdout.out.contains("Leave this report?")
   expect Stdout.out.contains("night 1") and Stdout.out.contains("Asleep at the console")
 }
 
@@ -54,7 +60,7 @@ test "a replay can be opened, played and left, from the real keys to the real sc
   Stdin.after(1s, " + 4x ")
   Stdin.after(62s, "\r ")
   Stdin.after(70s, "\x1b")
-  Stdin.after(71s, "q")
+  Stdin.after(71s, "qy")
   expect main() == 0 and Stdout.out.contains("would have finished")
 }
 
@@ -65,7 +71,7 @@ test "f freezes the minute that's on the real screen, just before and after it c
   Stdin.after(1s, " + 4x ")
   Stdin.after(62s, "\r- ")
   Stdin.after(pressed_at, "f")
-  Stdin.after(65s, "qq")
+  Stdin.after(65s, "qqy")
   expect main() == 0 and Stdout.out.contains("frozen at {minute}")
 }
 

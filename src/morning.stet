@@ -1,6 +1,6 @@
 // Draws the morning report, and moves the selection through its list.
 import extra/tui { Frame, Style }
-import ./app { ListPosition }
+import ./app { Exit, ListPosition }
 import ./night { Entry, clock_time }
 import ./paint { amber, bright, green, ice, muted, plain, red }
 import ./report { Report, closeness }
@@ -59,7 +59,13 @@ fn job_line_numbers(list: [Line]) -> List<Size> {
   numbers
 }
 
-pub fn draw(edit frame: Frame, summary: Report, night_number: Int, position: ListPosition) {
+pub fn draw(
+  edit frame: Frame,
+  summary: Report,
+  night_number: Int,
+  position: ListPosition,
+  leaving: Exit?,
+) {
   frame.put(1, 0, "MORNING REPORT", amber)
   frame.append("  night {night_number}", muted)
   draw_scores(edit frame, summary)
@@ -84,6 +90,16 @@ pub fn draw(edit frame: Frame, summary: Report, night_number: Int, position: Lis
     frame.put(3, list_top + list_rows, "↓ {remaining.size - list_rows} more", muted)
   }
 
+  if leaving is some(exit) { draw_question(edit frame, exit) } else { draw_keys(edit frame) }
+}
+
+// This takes only the row of keys, so that all of the report stays in view.
+fn draw_question(edit frame: Frame, exit: Exit) {
+  frame.put(1, 23, "Leave this report? It can't be opened again.   ", amber)
+  paint.append_keys(edit frame, [("y", exit.label), ("n", "stay")])
+}
+
+fn draw_keys(edit frame: Frame) {
   paint.key_help(edit frame, 23, [
     ("↑ ↓", "choose"),
     ("Enter", "replay"),

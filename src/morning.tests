@@ -1,7 +1,9 @@
 // Reads the morning report from the screen, and leaves it.
 import extra/tui { Event }
 import ./dealer
-import ./player { Player, down, enter, escape, playing }
+import ./player {
+  Player, down, end, enter, escape, home, left, page_down, page_up, playing, right, up,
+}
 import ./samples { looping, working }
 
 const question = "Leave this report? It can't be opened again."
@@ -48,6 +50,40 @@ test "leaving, case 2: n asks before another night" {
   player.press("ny")
   header = player.screen().lines()[0].words().map(word => copy word)
   expect header.has("22:00") and header.has(speed) and not player.session.has_quit()
+}
+
+test "other keys do nothing at the question" {
+  var player = report_after("6x")
+  player.press(down + each("q", "n"))
+  asking = player.screen()
+  before = copy player.app
+  typed = List.filled_by(95, at => "{Char(u8(32 + at))}").filter(key => key != "y" and key != "n")
+  for key in typed + [up, down, left, right, page_up, page_down, home, end, enter, "\t", "\x1by"] {
+    player.press(key)
+    expect player.app == before and not player.session.has_quit()
+  }
+
+  player.wait(2s)
+  expect player.screen() == asking
+}
+
+test "while the terminal is too small, y and n do nothing, and q quits at once" {
+  var player = report_after("6x")
+  player.press(each("", enter, "q", "n"))
+  before = copy player.app
+  player.session.resize((79, 24))
+  player.press("")
+  player.press("yny")
+  expect player.app == before and not player.session.has_quit()
+  player.press("q")
+  expect player.session.has_quit()
+}
+
+test "the next night's report doesn't open at the question" {
+  var player = report_after("")
+  player.press("ny")
+  player.wait_for_morning()
+  expect player.last_line() == "↑ ↓ choose   Enter replay   n another night   q quit"
 }
 
 type Choices = List<u8> where it.size <= 60

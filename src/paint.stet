@@ -64,6 +64,11 @@ pub fn bar(
 // Lists keys, each with what it does.
 pub fn key_help(edit frame: Frame, row: Int, keys: [(Str, Str)]) {
   frame.put(1, row, "", plain)
+  append_keys(edit frame, keys)
+}
+
+// Lists them after the text that was drawn last.
+pub fn append_keys(edit frame: Frame, keys: [(Str, Str)]) {
   for (key, action) in keys {
     frame.append(key, bright)
     frame.append(" {action}   ", muted)

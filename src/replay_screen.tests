@@ -258,7 +258,7 @@ test "a replay's speed isn't kept for the next replay, or for the next night" {
   player.wait(1s)
   player.press("q" + enter)
   expect player.screen() == opening
-  player.press("+qn")
+  player.press("+qny")
   expect player.header().has("22:00") and player.header().has("steady")
 }
 

@@ -1,7 +1,7 @@
 // Which screen is shown, and what each key does there.
 import extra/term_ui as ui
 import extra/tui { Frame, Key }
-import ./app { App, ListPosition, random_night }
+import ./app { App, Exit, ListPosition, random_night }
 import ./briefing
 import ./morning
 import ./paint
@@ -99,17 +99,29 @@ fn speed_keys(edit speed: Speed) {
 }
 
 fn show_morning(edit app: App, summary: Report) {
-  centered((edit frame) => morning.draw(edit frame, summary, app.number, app.report_position))
+  centered((edit frame) => {
+    morning.draw(edit frame, summary, app.number, app.report_position, app.leaving)
+  })
+
+  if app.leaving is some(exit) { return leaving_keys(edit app, exit) }
   list_keys(edit app.report_position, summary)
   if ui.is_pressed(:enter) and morning.selected_entry(summary, app.report_position) is some(entry) {
     app.replay = Replay.new(entry, app.speed)
   }
 
-  if ui.is_pressed(:char('n')) {
-    app = App { ..App.new(random_night()), screen: :room, speed: app.speed }
+  if ui.is_pressed(:char('n')) { app.leaving = :another_night }
+  if ui.is_pressed(:char('q')) { app.leaving = :quit }
+}
+
+fn leaving_keys(edit app: App, exit: Exit) {
+  if ui.is_pressed(:char('y')) {
+    match exit {
+      :quit => ui.quit()
+      :another_night => app = App { ..App.new(random_night()), screen: :room, speed: app.speed }
+    }
   }
 
-  if ui.is_pressed(:char('q')) { ui.quit() }
+  if ui.is_pressed(:char('n')) or ui.is_pressed(:escape) { app.leaving = none }
 }
 
 fn list_keys(edit position: ListPosition, summary: Report) {

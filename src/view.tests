@@ -323,14 +323,14 @@ test "a report with no jobs has nothing to select" {
   expect player.screen() == before and not before.contains(">")
 }
 
-test "after dawn the room's keys do nothing, and n starts another night" {
+test "after dawn the room's keys do nothing, and n and y start another night" {
   var player = playing([looping(9)])
   player.wait_for_morning()
   report_page = player.screen()
   player.press("xfa 2+")
   player.wait(1s)
   expect player.screen() == report_page
-  player.press("n")
+  player.press("ny")
   expect player.screen().contains("22:00") and player.screen().contains("90 waiting")
 }
 
@@ -338,7 +338,7 @@ test "another night starts afresh, with the jobs of the number that its report g
   var player = playing(List.filled(60, working(40)))
   player.press("3 " + "x".repeat(50) + " +")
   player.wait_for_morning()
-  player.press(page_down.repeat(4) + "n")
+  player.press(page_down.repeat(4) + "ny")
   number = player.app.number
   expect player.app.night == Night.new(dealer.deal(number)) and player.app.speed is :fast
   player.wait_for_morning()
