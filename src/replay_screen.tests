@@ -507,3 +507,35 @@ test "freezing the same minute again starts afresh, even at the end of a loop's 
   player.press("f" + right + end)
   expect player.frozen_at() == 96 and not player.is_marked()
 }
+
+fn Player.last_minute(edit self) -> Int? { @header()[4].to_int() }
+
+test "a loop's end, case 3: a copy from after the cancel comes back" {
+  var player = night_one([(0, "6x")])
+  player.open("22:00 6 PAYROLL")
+  expect player.minute() == 0 and player.last_minute() == 48
+  expect player.facts().contains("Its loop begins at 0 and first repeats at 24.")
+  player.press(page_down + "f" + end)
+  expect player.is_marked() and player.copy_status() == "matched at 34"
+  player.press(home + right.repeat(23) + "f" + end)
+  expect player.is_marked() and player.copy_status() == "matched at 47"
+}
+
+test "a loop's end, case 4: a loop's last minute comes back, and the one before it begins doesn't" {
+  var player = night_one([(0, "5x")])
+  player.open("22:00 5 SEATING")
+  expect player.minute() == 0 and player.last_minute() == 172
+  expect player.facts().contains("Its loop begins at 52 and first repeats at 112.")
+  player.press(page_down.repeat(11) + right + "f" + end)
+  expect player.frozen_at() == 111 and player.copy_status() == "matched at 171"
+  player.press(page_up.repeat(12) + left + "f" + end + home)
+  expect player.frozen_at() == 51 and not player.is_marked()
+}
+
+test "a loop's end, case 5: a late cancel and a working job keep their ends" {
+  (minute, keys, job, last) =
+    each((72, "6x", "23:12 6 PAYROLL", 96), (0, "4x", "22:00 4 CIPHER", 54))
+  var player = night_one([(minute, keys)])
+  player.open(job)
+  expect player.minute() == minute and player.last_minute() == last
+}
