@@ -189,6 +189,31 @@ pub fn Replay.chart(edit self, row: Int) {
   @charted_row = row.clamp(0, row_count - 1)
 }
 
+// Wherever a copy was frozen, and wherever the player has gone since, End and then Home leave the
+// job marked if the copy is from inside its loop, and unmarked if it isn't.
+pub proof fn every_good_copy_can_match(replay: Replay, frozen: FrozenCopy) {
+  require replay.frozen == frozen
+
+  spec job = replay.entry.run.job
+
+  claim (after_end_and_home(replay).matched_at is not none)
+    == (job.fate is :loops(lead_in, _) and frozen.age >= lead_in)
+
+  if job.fate is :loops(lead_in, period) {
+    // The pattern is there a loop later, or in the replay's last loop, a loop earlier.
+    spec is_late = frozen.age + period > replay.last_minute()
+    spec twin = if is_late { frozen.age - period } else { frozen.age + period }
+    machine.when_lamps_return(job.program, job.start, lead_in, period, min(frozen.age, twin))
+    prove if frozen.age >= lead_in { is_repeat(job, frozen, twin) }
+  }
+}
+
+fn after_end_and_home(take replay: Replay) -> Replay {
+  replay.go_to(replay.last_minute())
+  replay.go_to(0)
+  replay
+}
+
 // Why the night's copy did or didn't catch a loop.
 pub type CopyOutcome =
   | matched(at: Size)
