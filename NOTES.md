@@ -18,6 +18,7 @@
 11. A replay's copy shows exactly the job's lamps at the minute that it names, however I move afterwards.
 12. Nothing that I freeze in a replay changes the report, or what a replay says became of the night's copy.
 13. While the report or a replay is on show, only y at the question, or Ctrl-C, loses the report.
+14. A copy that I freeze at any minute inside a loop can be matched within that replay. One from before the loop never is.
 
 ## Other rules
 - A night runs from 22:00 to 06:00, and a job takes one step a minute. A minute lasts half a second, or a whole one when slow and an eighth when fast.
@@ -35,7 +36,7 @@
 - A score at or below that of canceling nothing gets one of the two lowest ratings. Above that, the rating rises at 45%, 60% and 75% of the score for seeing every fate.
 - One job in the report is selected, at first the top one. The list scrolls to keep it in view, with any headings next to it. Page Up and Page Down move about a screen, and never scroll past a line unseen. Leaving a replay returns to the report as it was.
 - A replay counts the job's own minutes, from 0 at its admission, and dims nothing. It opens paused at the minute when the job was canceled, finished or met the dawn.
-- A working job's replay ends at its finish, even beyond a cancel or dawn. A finish that the night never reached "would have finished", and shows no points. A loop's replay ends at its first repeat, or one whole loop after the opening minute, whichever is later.
+- A working job's replay ends at its finish, even beyond a cancel or dawn. A finish that the night never reached "would have finished", and shows no points. A loop's replay ends one whole loop after its first repeat or after its opening minute, whichever is later. So a copy from its last loop is matched by going back.
 - Every key that moves through a replay's minutes pauses it, and stops at the ends. Play stops at the end, where Space does nothing, and waits while the terminal is too small. Each replay starts at the room's speed, and a change of speed is for that replay alone.
 - A replay's chart has one row's lamps, leftmost on top, for the 73 minutes that end with the one shown. Minutes before 0 are blank. It starts on the first row that the goal names. Choosing another stops at A and E, and doesn't pause.
 - A replay always says how and when the job ended, and when it finishes, or when its loop begins and first repeats. For a loop it explains the night's copy by the first of these that fits: it matched, with the minute of the job's first mark; the job was never frozen; its last copy was frozen before the loop began, with that minute; or that copy was given up too soon, with the minutes when it was frozen and would have matched.

@@ -98,10 +98,11 @@ These are proved of the game's rules. That each key does the right thing, and th
 
 **Replays**
 - A replay has its job's true lamps for every minute, however you move. It opens paused, where the night left the job.
-- A working job's replay ends at its finish. A loop's ends at its first repeat or one whole loop after the opening minute, whichever is later.
+- A working job's replay ends at its finish. A loop's ends one whole loop after its first repeat or after the opening minute, whichever is later.
 - For a loop, a replay knows when you last froze it in the night and when it was marked, and tells of a match if there was one. A copy that it says was frozen before the loop began could never have matched. One that it says was given up too soon would first have matched on the very minute given. Nothing that you do in the replay changes this account.
 - A replay opens with no copy of its own and no mark. Freezing takes the minute shown and clears the mark, without pausing, and does nothing at a finish. However you then move, the copy keeps that minute's true lamps.
-- A replay's copy marks its job as soon as you reach or jump over another minute with the same lamps, and at no other time. So it never marks a working job. The mark stays until the next freeze. A loop can still go unmarked, since the replay may end before your copy's pattern comes back.
+- A replay's copy marks its job as soon as you reach or jump over another minute with the same lamps, and at no other time. So it never marks a working job. The mark stays until the next freeze.
+- A copy from any minute inside a loop can be matched within its replay: going to the end and then to the start always marks the job. A copy from before the loop never marks it.
 
 None of this proves that the program never crashes. Overflow and indexes are checked at run time where the compiler can't rule them out.
 

@@ -20,10 +20,16 @@ pub data PlainReplay {
 pub fn PlainReplay.new(cabinet: PlainCabinet, ended_at: Size) -> PlainReplay {
   program = cabinet.job.program
 
-  // A loop has run for long enough once it's back at lamps that it has shown since the opening.
+  // Run on to the finish or the first repeat, unless the night already did.
   var timeline = copy cabinet.shown, lamps = cabinet.lamps
-  while not program.goal.is_met(lamps)
-      and timeline[cabinet.age..].count(seen => seen == lamps) < 2 {
+  while not program.goal.is_met(lamps) and timeline.count(seen => seen == lamps) < 2 {
+    lamps = program.step(lamps)
+    timeline.push(lamps)
+  }
+
+  // From there, a loop goes round once more.
+  last_lap = timeline.size - 1
+  while not program.goal.is_met(lamps) and timeline[last_lap..].count(seen => seen == lamps) < 2 {
     lamps = program.step(lamps)
     timeline.push(lamps)
   }

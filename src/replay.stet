@@ -60,11 +60,11 @@ spec fn keeps_watch(before: Replay, after: Replay) -> Bool {
   }
 }
 
-// A loop ends at its first repeat or a whole loop after the opening minute, whichever is later.
+// A loop ends one whole loop after its first repeat or the opening minute, whichever is later.
 spec fn is_last_minute(opening: Run, minute: Int) -> Bool {
   match opening.job.fate {
     :finishes(length) => minute == length
-    :loops(lead_in, period) => minute == max(lead_in + period, opening.age + period)
+    :loops(lead_in, period) => minute == max(lead_in + 2 * period, opening.age + period)
   }
 }
 
@@ -88,11 +88,11 @@ pub fn Replay.new(take entry: Entry, speed: Speed) -> Replay {
   Replay { minute: entry.run.age, charted_row: job.program.goal.first_row(), entry, history, speed }
 }
 
-// A loop's replay has its first repeat, and one whole loop after the minute that it opens at.
+// A loop's replay goes round at least twice, so that each of the loop's patterns comes back.
 fn last_minute_of(run: Run) -> Size {
   match run.job.fate {
     :finishes(length) => length
-    :loops(lead_in, period) => max(lead_in, run.age) + period
+    :loops(lead_in, period) => max(lead_in + period, run.age) + period
   }
 }
 

@@ -142,6 +142,8 @@ test "case 6: a dimmed job that was canceled before its loop began" {
   expect player.minute() == 0 and replayed_job(player.frame()).dimmed_rows() == ""
   player.press(end)
   repeated: Lamps = [0b100000, 0b111011, 0b011001, 0b000000, 0b000101]
+  expect player.minute() == 172 and player.lamps() == repeated
+  player.press(page_up.repeat(6))
   expect player.minute() == 112 and player.lamps() == repeated
   chart = player.chart()
   expect chart.title.starts_with("Row B from minute 40 to 112,")
@@ -432,13 +434,13 @@ test "freezing, case 4: a copy from just before the loop never matches, and the 
   var player = night_one([(0, "5x")])
   player.open("22:00 5 SEATING")
   player.press(page_down.repeat(5) + right + "f+ ")
-  for minute in 51..=112 {
+  for minute in 51..=172 {
     expect player.minute() == minute and not player.is_marked()
     if minute == 111 { expect player.matching_rows() == "ACDE" }
     player.wait(125ms)
   }
 
-  player.press(page_up.repeat(6) + "f ")
+  player.press(page_up.repeat(12) + "f ")
   expect player.frozen_at() == 52
   for minute in 52..=112 {
     expect player.minute() == minute and player.is_marked() == (minute == 112)
