@@ -104,3 +104,33 @@ test "only y at the question loses the report" (choices: Choices) {
     if is_lost { return }
   }
 }
+
+// What the report says below its list.
+fn Player.footer(edit self) -> Text { @screen().lines()[22].trim() }
+
+// The lines of the list that are jobs, without the mark of the selection.
+fn Player.jobs_in_view(edit self) -> List<Text> {
+  @screen().lines()[8..22].filter(line => line.contains(" ran ")).map(line => copy line[3..])
+}
+
+test "counting, case 6: headings and blank lines aren't jobs" {
+  var player = report_after("6" + "x".repeat(91))
+  first_page = player.jobs_in_view()
+  expect first_page.size == 13 and player.footer() == "↓ 83 more"
+  player.press(page_down)
+  second_page = player.jobs_in_view()
+  expect second_page.size == 14 and second_page[..12] == first_page[1..]
+  expect player.footer() == "↓ 81 more"
+}
+
+test "counting, case 7: there's no number if only headings are below" {
+  var player = report_after("x".repeat(91) + "2x3x4x5x6x")
+  expect player.footer() == "↓ 83 more"
+  player.press(page_down.repeat(7))
+  expect player.app.report_position.selected == 95
+  expect player.screen().contains("Finished: 0 jobs") and player.footer() == ""
+  player.press(up.repeat(9))
+  expect player.screen().contains("Finished: 0 jobs") and player.footer() == ""
+  player.press(up)
+  expect not player.screen().contains("Finished: 0 jobs") and player.footer() == "↓ more"
+}
