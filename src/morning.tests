@@ -134,3 +134,34 @@ test "counting, case 7: there's no number if only headings are below" {
   player.press(up)
   expect not player.screen().contains("Finished: 0 jobs") and player.footer() == "↓ more"
 }
+
+type Few = Int where 0 <= it <= 20
+type Cabinets = Int where 0 <= it <= 6
+type ListKeys = List<u8> where it.size <= 12
+
+test "the number below the list is that of the jobs below, wherever the headings fall" (
+  canceled: Few,
+  finished: Few,
+  running: Cabinets,
+  keys: ListKeys,
+) {
+  // Going round the cabinets cancels jobs in the order that they were dealt.
+  var player =
+    playing(List.filled(canceled + finished, working(5)) + List.filled(running, looping(9)))
+  for at in 0..canceled { player.press("{at % 6 + 1}x") }
+  player.wait_for_morning()
+  total = canceled + running + finished
+
+  // After the drawn keys, it goes through the whole list both ways.
+  drawn = keys.map(key => [up, down, page_up, page_down][key % 4])
+  for key in [""] + drawn + List.filled(total, down) + List.filled(total, up) {
+    player.press(key)
+    list = player.screen().lines()[8..22].map(line => copy line)
+    marked_at = list.find_where(line => line.starts_with(" > ")) else 0
+    in_view_from_mark = list[marked_at..].count(line => line.contains(" ran "))
+    below = total - player.app.report_position.selected - in_view_from_mark
+    is_heading_left = finished == 0 and not list.any(line => line.contains("Finished: 0 jobs"))
+    expect player.footer()
+      == if below > 0 { "↓ {below} more" } else if is_heading_left { "↓ more" } else { "" }
+  }
+}
