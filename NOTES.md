@@ -19,6 +19,7 @@
 12. Nothing that I freeze in a replay changes the report, or what a replay says became of the night's copy.
 13. While the report or a replay is on show, only y at the question, or Ctrl-C, loses the report.
 14. A copy that I freeze at any minute inside a loop can be matched within that replay. One from before the loop never is.
+15. The number in "↓ N more" is exactly the number of jobs below.
 
 ## Other rules
 - A night runs from 22:00 to 06:00, and a job takes one step a minute. A minute lasts half a second, or a whole one when slow and an eighth when fast.
@@ -35,6 +36,7 @@
 - The rival who sees every fate cancels only loops, so that score can be beaten.
 - A score at or below that of canceling nothing gets one of the two lowest ratings. Above that, the rating rises at 45%, 60% and 75% of the score for seeing every fate.
 - One job in the report is selected, at first the top one. The list scrolls to keep it in view, with any headings next to it. Page Up and Page Down move about a screen, and never scroll past a line unseen. Leaving a replay returns to the report as it was.
+- If only headings are left below the report's list, it says "↓ more". If nothing is, it says nothing.
 - A replay counts the job's own minutes, from 0 at its admission, and dims nothing. It opens paused at the minute when the job was canceled, finished or met the dawn.
 - A working job's replay ends at its finish, even beyond a cancel or dawn. A finish that the night never reached "would have finished", and shows no points. A loop's replay ends one whole loop after its first repeat or after its opening minute, whichever is later. So a copy from its last loop is matched by going back.
 - Every key that moves through a replay's minutes pauses it, and stops at the ends. Play stops at the end, where Space does nothing, and waits while the terminal is too small. Each replay starts at the room's speed, and a change of speed is for that replay alone.

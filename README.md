@@ -111,7 +111,7 @@ None of this proves that the program never crashes. Overflow and indexes are che
 - **The keys, the timer and the choice of screen,** including that they don't give a fate away. Generated games on dealt nights are compared with a plain version of the rules, after each move and in the morning, when every listed job is selected and replayed. That's also what checks that Enter opens the selected job, and that replaying changes nothing else, whatever you freeze. Generated runs of keys check that only y at the question leaves the report.
 - **The machine's operations and goals.** The proofs and the plain version both take these as given.
 - **That dealing ends,** that the game plays the night that was dealt, and that a job's kind or its place in the queue doesn't settle its fate.
-- **The rest of the report:** the order of its list, the time and cabinet of a finished job, that it lists every job that's still running at dawn, the two rivals' scores and the rating.
+- **The rest of the report:** the order of its list, the count of jobs below those in view, the time and cabinet of a finished job, that it lists every job that's still running at dawn, the two rivals' scores and the rating.
 - **The numbers in the briefing, and the advice.** Over a job's whole run, the signs for PAYROLL, LEDGER and MAILING tell every loop from every working job. The advice for BACKUP and SEATING is only a hint, and nothing checks it.
 
 ## The code

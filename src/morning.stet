@@ -87,7 +87,9 @@ pub fn draw(
   }
 
   if remaining.size > list_rows {
-    frame.put(3, list_top + list_rows, "↓ {remaining.size - list_rows} more", muted)
+    jobs_below = remaining[list_rows..].count(line => line is :job(_))
+    more = if jobs_below == 0 { "↓ more" } else { "↓ {jobs_below} more" }
+    frame.put(3, list_top + list_rows, more, muted)
   }
 
   if leaving is some(exit) { draw_question(edit frame, exit) } else { draw_keys(edit frame) }

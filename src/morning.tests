@@ -126,7 +126,7 @@ test "counting, case 6: headings and blank lines aren't jobs" {
 test "counting, case 7: there's no number if only headings are below" {
   var player = report_after("x".repeat(91) + "2x3x4x5x6x")
   expect player.footer() == "↓ 83 more"
-  player.press(page_down.repeat(7))
+  player.press(page_down.repeat(8))
   expect player.app.report_position.selected == 95
   expect player.screen().contains("Finished: 0 jobs") and player.footer() == ""
   player.press(up.repeat(9))

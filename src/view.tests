@@ -250,7 +250,7 @@ test "every canceled job can be scrolled to, even if the whole queue was cancele
   }
 
   for minutes in 1..=60 { expect seen.contains(" {minutes} min from finishing") }
-  expect first_page.contains("↓ 51 more") and player.screen().contains("Finished: 0 jobs")
+  expect first_page.contains("↓ 47 more") and player.screen().contains("Finished: 0 jobs")
   player.press(page_up.repeat(5) + down + up + up)
   expect player.screen() == first_page
 }
