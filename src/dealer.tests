@@ -63,19 +63,20 @@ test "the briefing gives the night's hours and the dealer's own limits" {
   expect note.contains("loops of {min_period} to {max_period} minutes,")
 }
 
-// Returns every pattern that a job shows in a night.
+// Returns every pattern that a job shows in a night while it can still be canceled. Its finishing
+// minute comes too late to act on.
 fn patterns_of(job: Job) -> List<Lamps> {
-  var run = Run.new(job), patterns: List<Lamps> = [job.start]
+  var run = Run.new(job), patterns = List<Lamps>()
   while run.age < 480 and not run.has_finished() {
-    run.step()
     patterns.push(run.lamps)
+    run.step()
   }
 
   patterns
 }
 
 test "the signs that the advice gives for payrolls and ledgers mark exactly the loops" {
-  for job in deal(each(1, 2, 3)) {
+  for job in deal(each(1, 2, 3, 808)) {
     suspect_lamps = match (job.kind, job.program.goal) {
       (:payroll, :dark(row)) => patterns_of(job).map(lamps => Int(lamps[row]))
       (:ledger, :same(a, b)) => patterns_of(job).map(lamps => Int(lamps[a] ^ lamps[b]))
