@@ -75,30 +75,59 @@ fn patterns_of(job: Job) -> List<Lamps> {
   patterns
 }
 
-test "the signs that the advice gives for payrolls and ledgers mark exactly the loops" {
-  for job in deal(each(1, 2, 3, 808)) {
-    suspect_lamps = match (job.kind, job.program.goal) {
-      (:payroll, :dark(row)) => patterns_of(job).map(lamps => Int(lamps[row]))
-      (:ledger, :same(a, b)) => patterns_of(job).map(lamps => Int(lamps[a] ^ lamps[b]))
-      else => continue
+// Whether a payroll, a ledger or a mailing looks like a loop, by its advice, for as long as it
+// runs.
+fn shows_sign(job: Job) -> Bool {
+  patterns = patterns_of(job)
+  match (job.kind, job.program.goal) {
+    (:payroll, :dark(row)) => has_steady_lamp(patterns.map(lamps => Int(lamps[row])))
+    (:ledger, :same(a, b)) => has_steady_lamp(patterns.map(lamps => Int(lamps[a] ^ lamps[b])))
+    (:mailing, _) => {
+      row = slow_row(job)
+      patterns.all(lamps => lit_count(lamps[row]) >= lit_count(job.start[row]))
     }
-
-    has_sign = [1, 2, 4, 8, 16, 32].any(lamp => suspect_lamps.all(row => (row & lamp) != 0))
-    expect has_sign == (job.fate is :loops(_, _))
+    else => panic("its advice has no sign")
   }
+}
+
+fn has_steady_lamp(rows: [Int]) -> Bool {
+  [1, 2, 4, 8, 16, 32].any(lamp => rows.all(row => (row & lamp) != 0))
 }
 
 fn lit_count(row: Int) -> Int { row.to_radix(2, 6).count("1") }
 
-test "a mailing finishes exactly if its slow row loses lamps, as the advice says" {
-  for job in deal(each(1, 2, 3)).filter(dealt => dealt.kind is :mailing) {
-    // An ornament may shift too, but it does so every minute.
-    shift = job.program.instructions.first_where(
-      instruction => instruction.operation is :roll | :drain
-        and not instruction.conditions.is_empty()
-    ) else panic("it has no slow row")
-    at_start = lit_count(job.start[shift.row])
-    loses_lamps = patterns_of(job).any(lamps => lit_count(lamps[shift.row]) < at_start)
-    expect loses_lamps == (job.fate is :finishes(_))
+fn slow_row(mailing: Job) -> Int {
+  // An ornament may shift too, but it does so every minute.
+  shift = mailing.program.instructions.first_where(
+    instruction => instruction.operation is :roll | :drain and not instruction.conditions.is_empty()
+  ) else panic("it has no slow row")
+  shift.row
+}
+
+test "the signs for payrolls, ledgers and mailings mark exactly a night's loops" {
+  for job in deal(each(1, 2, 3, 808)).filter(dealt => dealt.kind is :payroll | :ledger | :mailing) {
+    expect shows_sign(job) == (job.fate is :loops(_, _))
+  }
+}
+
+test "every loop shows its kind's sign" (seed: Int) {
+  var rng = random.new(seed)
+  for kind in [Kind.payroll, :ledger, :mailing] {
+    expect shows_sign(deal_job(kind, should_loop: true, edit rng))
+  }
+}
+
+// A sign has the least time to clear in a short job, and a few nights have too few of those.
+test "not even the shortest working jobs show their kind's sign" {
+  set_time_limit(120s)
+  kind = each(Kind.payroll, :ledger, :mailing)
+  var rng = random.new(1), tried = 0
+  while tried < 2000 {
+    draft = kind.draft(edit rng)
+    job = Job.from_trial(kind, draft.program, draft.start, min_length + 2) else continue
+    if job.fate is :finishes(_) and is_fair(job.fate) {
+      expect not shows_sign(job)
+      tried += 1
+    }
   }
 }
