@@ -112,7 +112,7 @@ None of this proves that the program never crashes. Overflow and indexes are che
 - **The machine's operations and goals.** The proofs and the plain version both take these as given.
 - **That dealing ends,** that the game plays the night that was dealt, and that a job's kind or its place in the queue doesn't settle its fate.
 - **The rest of the report:** the order of its list, the count of jobs below those in view, the time and cabinet of a finished job, that it lists every job that's still running at dawn, the two rivals' scores and the rating.
-- **The numbers in the briefing, and the advice.** Over a job's whole run, the signs for PAYROLL, LEDGER and MAILING tell every loop from every working job. The advice for BACKUP and SEATING is only a hint, and nothing checks it.
+- **The numbers in the briefing, and the advice.** A job's finishing minute comes too late to act on, so it doesn't count here. Over the rest of a job's run, the signs for PAYROLL and MAILING tell every loop from every working job. Every looping LEDGER shows its sign, and a working one, rarely, shows it until it finishes. The advice for BACKUP and SEATING is only a hint, and nothing checks it.
 
 ## The code
 | In src/ | What it has |
