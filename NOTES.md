@@ -1,8 +1,7 @@
 # Notes
 
 ## Open questions about the spec
-- Should a jump in a replay mark the job when it passes over a repeat without landing on it? For now it does, since rule 3 says that the copy never misses one. So a copy of minute 10 that comes back at 34 marks its job on a Page Down from 30 to 40, and says "matched at 34".
-- Is going back to the very minute that was frozen a case of its pattern coming back? For now it isn't, since that would mark a working job, against rule 3. All five rows get "=" there, and no mark is given.
+None.
 
 ## Rules that must always hold
 1. If I see a job's lamps repeat exactly, that job will never finish.
@@ -43,5 +42,5 @@
 - A replay's chart has one row's lamps, leftmost on top, for the 73 minutes that end with the one shown. Minutes before 0 are blank. It starts on the first row that the goal names. Choosing another stops at A and E, and doesn't pause.
 - A replay always says how and when the job ended, and when it finishes, or when its loop begins and first repeats. For a loop it explains the night's copy by the first of these that fits: it matched, with the minute of the job's first mark; the job was never frozen; its last copy was frozen before the loop began, with that minute; or that copy was given up too soon, with the minutes when it was frozen and would have matched.
 - A replay has one copy of its own. It opens with no copy and no mark, and both go when it's left. f freezes the minute shown and takes the mark away, even if that minute is already the copy's. It doesn't pause. It does nothing at a finish, reached in the night or not, but works at the end of a loop's replay.
-- A replay's copy is compared with every other minute that's reached or jumped over, forward or back. The first one that matches marks the job, and the copy names that minute until the next freeze. "=" always compares the copy with the minute shown.
+- A replay's copy is compared with every other minute that's reached or jumped over, forward or back. The first one that matches marks the job, and the copy names that minute until the next freeze. Going back to the frozen minute itself gives no mark. "=" always compares the copy with the minute shown.
 - If f arrives in the instant between a minute falling due and its being drawn, it freezes that new minute.

@@ -1,4 +1,5 @@
 # Reviews
+The owner has answered all five questions below, in the ticket "A lost report, a copy that can't match, and a wrong count". NOTES.md and README.md have the answers.
 
 ## 2027-01-09, at 21d9f38
 No bug found.
