@@ -145,6 +145,8 @@ test "the number below the list is that of the jobs below, wherever the headings
   running: Cabinets,
   keys: ListKeys,
 ) {
+  set_time_limit(120s)
+
   // Going round the cabinets cancels jobs in the order that they were dealt.
   var player =
     playing(List.filled(canceled + finished, working(5)) + List.filled(running, looping(9)))
@@ -152,9 +154,9 @@ test "the number below the list is that of the jobs below, wherever the headings
   player.wait_for_morning()
   total = canceled + running + finished
 
-  // After the drawn keys, it goes through the whole list both ways.
-  drawn = keys.map(key => [up, down, page_up, page_down][key % 4])
-  for key in [""] + drawn + List.filled(total, down) + List.filled(total, up) {
+  // After the generated keys, it goes through the whole list both ways.
+  generated = keys.map(key => [up, down, page_up, page_down][key % 4])
+  for key in [""] + generated + List.filled(total, down) + List.filled(total, up) {
     player.press(key)
     list = player.screen().lines()[8..22].map(line => copy line)
     marked_at = list.find_where(line => line.starts_with(" > ")) else 0
