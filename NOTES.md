@@ -11,14 +11,12 @@ None.
 5. The morning report lists every job that I canceled, and tells the truth about how close it was.
 6. Freezing and dimming only change what I see. Every lamp stays readable, and no job runs differently.
 7. A cabinet shows me its job's entire state and its true goal.
-8. The room never gives a fate away. I learn one only from the lamps, the copy, counting the loops among six jobs, or the morning report. Nothing to do with replays gives one away before dawn.
-9. A replay shows exactly the lamps that the job showed, or would have shown, at that minute, however I got there. All that it says of the job and my copy is true.
-10. Replaying never changes the report, and earns nothing.
-11. A replay's copy shows exactly the job's lamps at the minute that it names, however I move afterwards.
-12. Nothing that I freeze in a replay changes the report, or what a replay says became of the night's copy.
-13. While the report or a replay is on show, only y at the question, or Ctrl-C, loses the report.
-14. A copy that I freeze at any minute inside a loop can be matched within that replay. One from before the loop never is.
-15. The number in "↓ N more" is exactly the number of jobs below.
+8. Nothing gives a fate away before dawn. I learn one only from the lamps, the copy, counting the loops among six jobs, or the morning report.
+9. A replay and its copy show exactly the lamps that the job showed, or would have shown, at the minutes that they name, however I move. All that a replay says of the job and my copy is true.
+10. Nothing that I do in a replay earns anything, changes the report, or changes what a replay says became of the night's copy.
+11. A copy that I freeze at any minute inside a loop can be matched within that replay. One from before the loop never is.
+12. While the report or a replay is on show, only y at the question, or Ctrl-C, loses the report.
+13. The number in "↓ N more" is exactly the number of jobs below.
 
 ## Other rules
 - A night runs from 22:00 to 06:00, and a job takes one step a minute. A minute lasts half a second, or a whole one when slow and an eighth when fast.
