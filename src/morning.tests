@@ -2,24 +2,16 @@
 import extra/tui { Event }
 import ./dealer
 import ./player {
-  Player, down, end, enter, escape, home, left, page_down, page_up, playing, right, up,
+  Player, down, end, enter, escape, home, left, night_one, page_down, page_up, playing, right, up,
 }
 import ./samples { looping, working }
 
 const question = "Leave this report? It can't be opened again."
 
-// The report of night 1, if these keys are pressed at 22:00 and nothing else is done.
-fn report_after(keys: Str) -> Player {
-  var player = playing(dealer.deal(1))
-  player.press(keys)
-  player.wait_for_morning()
-  player
-}
-
 fn Player.last_line(edit self) -> Text { @screen().lines()[23].trim() }
 
 test "leaving, case 1: q once too often only asks" {
-  var player = report_after("6x")
+  var player = night_one([(0, "6x")])
   report = player.screen()
   expect report.lines()[2].words().get(4) == "820"
   player.press(enter + "qqq")
@@ -34,7 +26,7 @@ test "leaving, case 1: q once too often only asks" {
 
 test "leaving, case 2: n asks before another night" {
   (speed_key, speed) = each(("", "steady"), ("+", "fast"))
-  var player = report_after("6x" + speed_key)
+  var player = night_one([(0, "6x" + speed_key)])
   player.press(down)
   report = player.screen()
   player.press("n")
@@ -53,7 +45,7 @@ test "leaving, case 2: n asks before another night" {
 }
 
 test "other keys do nothing at the question" {
-  var player = report_after("6x")
+  var player = night_one([(0, "6x")])
   player.press(down + each("q", "n"))
   asking = player.screen()
   before = copy player.app
@@ -68,7 +60,7 @@ test "other keys do nothing at the question" {
 }
 
 test "while the terminal is too small, y and n do nothing, and q quits at once" {
-  var player = report_after("6x")
+  var player = night_one([(0, "6x")])
   player.press(each("", enter, "q", "n"))
   before = copy player.app
   player.session.resize((79, 24))
@@ -80,7 +72,7 @@ test "while the terminal is too small, y and n do nothing, and q quits at once" 
 }
 
 test "the next night's report doesn't open at the question" {
-  var player = report_after("")
+  var player = night_one([])
   player.press("ny")
   player.wait_for_morning()
   expect player.last_line() == "↑ ↓ choose   Enter replay   n another night   q quit"
@@ -114,7 +106,9 @@ fn Player.jobs_in_view(edit self) -> List<Text> {
 }
 
 test "counting, case 6: headings and blank lines aren't jobs" {
-  var player = report_after("6" + "x".repeat(91))
+  var player = playing(dealer.deal(1))
+  player.cancel_until_empty(5)
+  player.wait_for_morning()
   first_page = player.jobs_in_view()
   expect first_page.size == 13 and player.footer() == "↓ 83 more"
   player.press(page_down)
@@ -124,7 +118,9 @@ test "counting, case 6: headings and blank lines aren't jobs" {
 }
 
 test "counting, case 7: there's no number if only headings are below" {
-  var player = report_after("x".repeat(91) + "2x3x4x5x6x")
+  var player = playing(dealer.deal(1))
+  player.cancel_every_job()
+  player.wait_for_morning()
   expect player.footer() == "↓ 83 more"
   player.press(page_down.repeat(8))
   expect player.app.report_position.selected == 95

@@ -2,8 +2,9 @@
 import extra/term_ui as ui
 import extra/tui { Frame }
 import ./app { App }
+import ./dealer
 import ./job { Job }
-import ./night { Night }
+import ./night { Night, Place }
 import ./view
 
 pub const up = "\x1b[A"
@@ -29,6 +30,20 @@ pub fn playing(take jobs: List<Job>) -> Player {
   player
 }
 
+// Plays these jobs until dawn. Each move has the minute of the night, and the keys to press then.
+pub fn played(take jobs: List<Job>, moves: [(Int, Str)]) -> Player {
+  var player = playing(jobs)
+  for (minute, keys) in moves {
+    while player.app.night.minute < minute { player.app.pass_minute() }
+    player.press(keys)
+  }
+
+  player.wait_for_morning()
+  player
+}
+
+pub fn night_one(moves: [(Int, Str)]) -> Player { played(dealer.deal(1), moves) }
+
 pub fn Player.frame(edit self) -> Frame {
   @session.render((edit provider) => with ui.View = edit provider { view.show(edit @app) })
 }
@@ -51,6 +66,16 @@ pub fn Player.wait(edit self, time: Duration) {
 pub fn Player.wait_for_morning(edit self) {
   while @app.night.minute < 479 { @app.pass_minute() }
   @wait(1s)
+}
+
+// Each cancel admits a job from the queue, so it takes one more than the queue holds.
+pub fn Player.cancel_until_empty(edit self, place: Place) {
+  @press("{place + 1}" + "x".repeat(@app.night.queue.size + 1))
+}
+
+// The whole queue goes through the first cabinet, and then the other five are emptied.
+pub fn Player.cancel_every_job(edit self) {
+  for place in 0..6 { @cancel_until_empty(place) }
 }
 
 // The report's line that has the mark, without the mark or its bar.

@@ -1,27 +1,13 @@
 // Opens replays from the report, and reads them from the screen.
 import ./dealer
 import ./eyes { Chart, chart_in, facts_in, replayed_job, replays_copy }
-import ./job { Job }
 import ./kinds { Kind }
 import ./machine { Goal, Lamps }
 import ./player {
-  Player, down, end, enter, escape, home, left, page_down, page_up, playing, right, up,
+  Player, down, end, enter, escape, home, left, night_one, page_down, page_up, played, playing,
+  right, up,
 }
 import ./samples { looping, stuck, working }
-
-// Plays night 1 until dawn. Each move has the minute of the night, and the keys to press then.
-fn night_one(moves: [(Int, Str)]) -> Player { played(dealer.deal(1), moves) }
-
-fn played(take jobs: List<Job>, moves: [(Int, Str)]) -> Player {
-  var player = playing(jobs)
-  for (minute, keys) in moves {
-    while player.app.night.minute < minute { player.app.pass_minute() }
-    player.press(keys)
-  }
-
-  player.wait_for_morning()
-  player
-}
 
 // Opens the first job whose line in the report starts like this.
 fn Player.open(edit self, start: Str) {
@@ -163,7 +149,9 @@ test "case 7: a job that finished at dawn" {
 }
 
 test "case 8: every job was canceled at once" {
-  var player = night_one([(0, "x".repeat(91) + "2x3x4x5x6x")])
+  var player = playing(dealer.deal(1))
+  player.cancel_every_job()
+  player.wait_for_morning()
   for _ in 0..96 {
     report = player.screen()
     player.press(enter)

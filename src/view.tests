@@ -258,7 +258,7 @@ test "every canceled job can be scrolled to, even if the whole queue was cancele
 // A report whose job n, counting from 1, is n minutes from finishing. Its other sections are empty.
 fn all_canceled(count: Size) -> Player {
   var player = playing(List.filled_by(count, i => working(i + 1)))
-  player.press("1" + "x".repeat(count) + "2x3x4x5x6x")
+  player.cancel_every_job()
   player.wait_for_morning()
   player
 }

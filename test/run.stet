@@ -33,7 +33,7 @@ fn main() {
   terminal.add("x".bytes)
   wait_for(terminal, edit screen, "PAYROLL in cabinet 6 was canceled")
 
-  // Cancel the whole queue, and try once more on the empty cabinet.
+  // Cancel this job and the 89 that still wait, and try once more on the empty cabinet.
   terminal.add("x".repeat(91).bytes)
   wait_for(terminal, edit screen, "run out.")
   terminal.add("qy".bytes)
