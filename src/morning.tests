@@ -8,12 +8,10 @@ import ./samples { looping, working }
 
 const question = "Leave this report? It can't be opened again."
 
-fn Player.last_line(edit self) -> Text { @screen().lines()[23].trim() }
-
 test "leaving, case 1: q once too often only asks" {
   var player = night_one([(0, "6x")])
   report = player.screen()
-  expect report.lines()[2].words().get(4) == "820"
+  expect player.score() == 820
   player.press(enter + "qqq")
   expect not player.session.has_quit()
   expect player.last_line() == "{question}   y quit   n stay"
@@ -40,7 +38,7 @@ test "leaving, case 2: n asks before another night" {
   player.press("y")
   expect player.screen() == report
   player.press("ny")
-  header = player.screen().lines()[0].words().map(word => copy word)
+  header = player.header()
   expect header.has("22:00") and header.has(speed) and not player.session.has_quit()
 }
 
@@ -95,14 +93,6 @@ test "only y at the question loses the report" (choices: Choices) {
     expect is_lost == (is_asking and event == Event.key(:char('y'), :plain))
     if is_lost { return }
   }
-}
-
-// What the report says below its list.
-fn Player.footer(edit self) -> Text { @screen().lines()[22].trim() }
-
-// The lines of the list that are jobs, without the mark of the selection.
-fn Player.jobs_in_view(edit self) -> List<Text> {
-  @screen().lines()[8..22].filter(line => line.contains(" ran ")).map(line => copy line[3..])
 }
 
 test "counting, case 6: headings and blank lines aren't jobs" {

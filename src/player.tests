@@ -1,9 +1,11 @@
-// Plays the game for a test. A Session runs the view with no terminal.
+// Plays the game for a test, and reads its screens. A Session runs the view with no terminal.
 import extra/term_ui as ui
 import extra/tui { Frame }
 import ./app { App }
 import ./dealer
+import ./eyes { Chart, chart_in, facts_in, replayed_job, replays_copy }
 import ./job { Job }
+import ./machine { Lamps }
 import ./night { Night, Place }
 import ./view
 
@@ -78,6 +80,30 @@ pub fn Player.cancel_every_job(edit self) {
   for place in 0..6 { @cancel_until_empty(place) }
 }
 
+// Opens the first job whose line in the report starts like this.
+pub fn Player.open(edit self, start: Str) {
+  for _ in 0..96 {
+    if @selected_job().starts_with(start) { return @press(enter) }
+    @press(down)
+  }
+
+  panic("the report has no {start}")
+}
+
+// Reading any screen
+
+pub fn Player.header(edit self) -> List<Text> {
+  @screen().lines()[0].words().map(word => copy word)
+}
+
+pub fn Player.is_paused(edit self) -> Bool { @header().has("PAUSED") }
+
+pub fn Player.last_line(edit self) -> Text { @screen().lines()[23].trim() }
+
+// Reading the report
+
+pub fn Player.score(edit self) -> Int? { (try @screen().lines()[2].words().get(4)).to_int() }
+
 // The report's line that has the mark, without the mark or its bar.
 pub fn Player.selected_job(edit self) -> Text {
   marked =
@@ -88,4 +114,44 @@ pub fn Player.selected_job(edit self) -> Text {
 
 fn words_of(line: Str) -> Text {
   line.words().filter(word => not word.starts_with("━") and not word.starts_with("─")).join(" ")
+}
+
+// The lines of the list that are jobs, without the mark of the selection.
+pub fn Player.jobs_in_view(edit self) -> List<Text> {
+  @screen().lines()[8..22].filter(line => line.contains(" ran ")).map(line => copy line[3..])
+}
+
+// What the report says below its list.
+pub fn Player.footer(edit self) -> Text { @screen().lines()[22].trim() }
+
+// Reading a replay
+
+pub fn Player.minute(edit self) -> Int? { @header()[2].to_int() }
+
+pub fn Player.last_minute(edit self) -> Int? { @header()[4].to_int() }
+
+pub fn Player.lamps(edit self) -> Lamps? { replayed_job(@frame()).lamps() }
+
+pub fn Player.status(edit self) -> Text { replayed_job(@frame()).line(6) }
+
+pub fn Player.is_marked(edit self) -> Bool { @screen().contains("REPEATS FOREVER") }
+
+pub fn Player.facts(edit self) -> Text { facts_in(@frame()) }
+
+pub fn Player.chart(edit self) -> Chart { chart_in(@frame()) }
+
+// The minute that the replay's copy names, or none if there's no copy.
+pub fn Player.frozen_at(edit self) -> Int? {
+  (try replays_copy(@frame()).line(5).strip_prefix("frozen at ")).to_int()
+}
+
+pub fn Player.frozen_lamps(edit self) -> Lamps? { replays_copy(@frame()).lamps() }
+
+pub fn Player.copy_status(edit self) -> Text { replays_copy(@frame()).line(6) }
+
+// The rows that have "=", on which the job and the copy have to agree.
+pub fn Player.matching_rows(edit self) -> Text {
+  rows = replayed_job(@frame()).matching_rows()
+  expect replays_copy(@frame()).matching_rows() == rows
+  rows
 }

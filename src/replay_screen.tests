@@ -1,6 +1,6 @@
 // Opens replays from the report, and reads them from the screen.
 import ./dealer
-import ./eyes { Chart, chart_in, facts_in, replayed_job, replays_copy }
+import ./eyes { replayed_job }
 import ./kinds { Kind }
 import ./machine { Goal, Lamps }
 import ./player {
@@ -8,30 +8,6 @@ import ./player {
   right, up,
 }
 import ./samples { looping, stuck, working }
-
-// Opens the first job whose line in the report starts like this.
-fn Player.open(edit self, start: Str) {
-  for _ in 0..96 {
-    if @selected_job().starts_with(start) { return @press(enter) }
-    @press(down)
-  }
-
-  panic("the report has no {start}")
-}
-
-fn Player.header(edit self) -> List<Text> { @screen().lines()[0].words().map(word => copy word) }
-
-fn Player.minute(edit self) -> Int? { @header()[2].to_int() }
-
-fn Player.is_paused(edit self) -> Bool { @header().has("PAUSED") }
-
-fn Player.lamps(edit self) -> Lamps? { replayed_job(@frame()).lamps() }
-
-fn Player.chart(edit self) -> Chart { chart_in(@frame()) }
-
-fn Player.facts(edit self) -> Text { facts_in(@frame()) }
-
-fn Player.status(edit self) -> Text { replayed_job(@frame()).line(6) }
 
 test "case 1: a loop that met the dawn" {
   var player = night_one([])
@@ -72,7 +48,7 @@ test "case 2: a working job that was canceled" {
   player.press(right)
   expect player.minute() == 54
   player.press(escape)
-  expect player.screen().lines()[2].words().get(4) == "548"
+  expect player.score() == 548
   expect player.selected_job() == "22:50 4 CIPHER ran 50 min 4 min from finishing"
 }
 
@@ -312,20 +288,6 @@ test "a working job's copy isn't explained" {
   expect player.facts() == "It was canceled at 20. Given the time, it finishes at 30."
 }
 
-// The minute that the replay's copy names, or none if there's no copy.
-fn Player.frozen_at(edit self) -> Int? {
-  (try replays_copy(@frame()).line(5).strip_prefix("frozen at ")).to_int()
-}
-
-fn Player.frozen_lamps(edit self) -> Lamps? { replays_copy(@frame()).lamps() }
-
-// The rows that have "=", on which the job and the copy have to agree.
-fn Player.matching_rows(edit self) -> Text {
-  rows = replayed_job(@frame()).matching_rows()
-  expect replays_copy(@frame()).matching_rows() == rows
-  rows
-}
-
 test "freezing, case 5: f does nothing at a finish" {
   var player = night_one([(50, "4x")])
   player.open("22:50 4 CIPHER")
@@ -370,10 +332,6 @@ test "a job that finished in the night can be frozen, but not at its finish" {
   player.press(home + "f")
   expect player.frozen_at() == 0 and player.frozen_lamps() == [30, 0, 0, 0, 0]
 }
-
-fn Player.is_marked(edit self) -> Bool { @screen().contains("REPEATS FOREVER") }
-
-fn Player.copy_status(edit self) -> Text { replays_copy(@frame()).line(6) }
 
 // Opens, at minute 72 of 96, a loop that begins at 0 and is 24 minutes long.
 fn replaying_payroll() -> Player {
@@ -457,7 +415,7 @@ test "freezing, case 6: the replay's copy has nothing to do with the night's" {
   expect lines[23]
     == "f freeze a copy   space play or pause   - + speed   Esc or q back to the report"
   player.press(escape)
-  expect player.screen().lines()[2].words().get(4) == "602"
+  expect player.score() == 602
   player.press(enter)
   expect player.screen() == opening
 }
@@ -497,8 +455,6 @@ test "freezing the same minute again starts afresh, even at the end of a loop's 
   player.press("f" + right + end)
   expect player.frozen_at() == 96 and not player.is_marked()
 }
-
-fn Player.last_minute(edit self) -> Int? { @header()[4].to_int() }
 
 test "a loop's end, case 3: a copy from after the cancel comes back" {
   var player = night_one([(0, "6x")])

@@ -71,8 +71,7 @@ test "the header shows the time, the speed and whether the night is paused" {
   var player = playing([])
   for _ in 0..125 { player.app.pass_minute() }
   player.press(keys)
-  expect player.screen().lines()[0].words().list()[4..]
-    == ["00:05", "━".repeat(6) + "─".repeat(18), pace, "Score", "0"]
+  expect player.header()[4..] == ["00:05", "━".repeat(6) + "─".repeat(18), pace, "Score", "0"]
 }
 
 test "freezing, dimming and canceling work while the night is paused" {
@@ -517,7 +516,7 @@ fn Player.compare_replays(edit self, take plain: PlainReplay, keys: [ReplayKey])
 fn Player.compare_reports(edit self, edit plain: PlainNight, replay_keys: [ReplayKey] = []) {
   while plain.minute < 480 { plain.pass_minute() }
   @wait_for_morning()
-  expect @screen().lines()[2].words().get(4) == "{plain.score}"
+  expect @score() == plain.score
 
   for at, (minute, cabinet) in plain.listed() {
     if at > 0 { @press(down) }
