@@ -4,8 +4,8 @@ import ./machine { Lamps }
 
 pub data Cell { char: Char, style: Style }
 
-// The cells inside a panel's border, which begin with row A.
-pub data Panel { lines: List<List<Cell>> }
+// A panel's cells, with its border.
+pub type Panel { cells: List<List<Cell>> }
 
 pub fn cabinet_at(frame: Frame, place: Size) -> Panel {
   panel_at(frame, 20 * (place % 3), place / 3)
@@ -20,22 +20,29 @@ pub fn replayed_job(frame: Frame) -> Panel { panel_at(frame, 0, 0, width: 23) }
 pub fn replays_copy(frame: Frame) -> Panel { panel_at(frame, 23, 0) }
 
 fn panel_at(frame: Frame, left: Size, level: Size, width: Size = 20) -> Panel {
-  lines = frame.runs()[2 + 9 * level..9 + 9 * level].map(runs => {
+  lines = frame.runs()[1 + 9 * level..10 + 9 * level].map(runs => {
     cells = runs.flat_map(run => run.text.char_list().map(char => Cell { char, style: run.style }))
-    copy cells[left + 1..left + width - 1]
+    copy cells[left..left + width]
   })
 
-  Panel { lines }
+  Panel { cells: lines }
 }
 
-pub fn Panel.line(self, at: Size) -> Text {
-  var text = ""
-  for cell in @lines[at] { text.push_char(cell.char) }
-  copy text.trim()
+pub fn Panel.picture(self) -> Text { @cells.map(cells => text_in(cells)).join("\n") }
+
+// The words in the top of the border.
+pub fn Panel.title(self) -> Text {
+  words = text_in(@cells[0]).words().map(word => copy word)
+  words[1..words.size - 1].join(" ")
 }
+
+// Lines are counted inside the border, so line 0 has row A.
+pub fn Panel.line(self, at: Size) -> Text { text_in(@inside(at)).trim() }
+
+fn Panel.inside(self, at: Size) -> [Cell] { @cells[1 + at][1..@cells[0].size - 1] }
 
 pub fn Panel.lamp_cells(self, row: Size) -> List<Cell> {
-  @lines[row].filter(cell => cell.char is '●' | '○' | '•' | '·')
+  @inside(row).filter(cell => cell.char is '●' | '○' | '•' | '·')
 }
 
 // Returns none unless all 30 lamps are there.
@@ -57,12 +64,12 @@ pub fn Panel.dimmed_rows(self) -> Text {
 
 pub fn Panel.matching_rows(self) -> Text { @rows_where(row => @line(row).contains("=")) }
 
-pub fn Panel.bold_rows(self) -> Text { @rows_where(row => @lines[row][1].style.bold) }
+pub fn Panel.bold_rows(self) -> Text { @rows_where(row => @inside(row)[1].style.bold) }
 
 fn Panel.rows_where(self, is_wanted: fn(Size) -> Bool) -> Text {
   var letters = ""
   for row in 0..5 {
-    if is_wanted(row) { letters.push_char(@lines[row][1].char) }
+    if is_wanted(row) { letters.push_char(@inside(row)[1].char) }
   }
 
   letters
@@ -101,3 +108,5 @@ fn text_of(chars: [Char]) -> Text {
   for char in chars { text.push_char(char) }
   text
 }
+
+fn text_in(cells: [Cell]) -> Text { text_of(cells.map(cell => cell.char)) }

@@ -3,7 +3,7 @@ import extra/term_ui as ui
 import extra/tui { Frame }
 import ./app { App }
 import ./dealer
-import ./eyes { Chart, chart_in, facts_in, replayed_job, replays_copy }
+import ./eyes { Chart, Panel, cabinet_at, chart_in, copy_in, facts_in, replayed_job, replays_copy }
 import ./job { Job }
 import ./machine { Lamps }
 import ./night { Night, Place }
@@ -99,6 +99,12 @@ pub fn Player.header(edit self) -> List<Text> {
 pub fn Player.is_paused(edit self) -> Bool { @header().has("PAUSED") }
 
 pub fn Player.last_line(edit self) -> Text { @screen().lines()[23].trim() }
+
+// Reading the room
+
+pub fn Player.cabinet(edit self, place: Place) -> Panel { cabinet_at(@frame(), place) }
+
+pub fn Player.rooms_copy(edit self) -> Panel { copy_in(@frame()) }
 
 // Reading the report
 

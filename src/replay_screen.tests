@@ -154,7 +154,7 @@ test "a replay shows its job's kind, goal and advice" {
   kind = each(Kind.all)
   job = dealer.deal(1).first_where(dealt => dealt.kind == kind) else panic("none was dealt")
   var player = playing([job])
-  goal = eyes.cabinet_at(player.frame(), 0).line(5)
+  goal = player.cabinet(0).line(5)
   player.wait_for_morning()
   player.press(enter)
   lines = player.screen().lines().map(line => copy line.trim())

@@ -7,19 +7,10 @@ import ./plain_replay { PlainReplay, ReplayKey }
 import ./player { Player, down, end, enter, home, left, page_down, page_up, playing, right, up }
 import ./samples { counting_to, looping, working }
 
-// Returns the characters of a panel, which is counted from the top left.
-fn Player.panel(edit self, across: Size, level: Size) -> List<Text> {
-  @screen().lines()[1 + 9 * level..10 + 9 * level].map(line => {
-    var part = ""
-    for char in line.char_list()[20 * across..20 * across + 20] { part.push_char(char) }
-    part
-  })
-}
-
 test "a cabinet shows all of its counters, its goal and its age" {
   var player = playing([working(0b101111)])
   player.wait(1s)
-  expect player.panel(0, 0).join("\n") == """
+  expect player.cabinet(0).picture() == """
     ┏ 1 PAYROLL ━━━━━━━┓
     ┃ A ● ○ ● ● ○ ●    ┃
     ┃ B ○ ○ ○ ○ ○ ○    ┃
@@ -38,7 +29,7 @@ test "a finished job shows what it earned, and then its cabinet stands empty" {
   expect player.screen().contains("FINISHED +4") and player.screen().contains("Score 4")
   expect player.screen().contains("22:04  PAYROLL in cabinet 1 finished after 4 min.")
   player.wait(2s)
-  expect player.panel(0, 0)[3].contains("The queue has")
+  expect player.cabinet(0).line(2).contains("The queue has")
 }
 
 test "digits and arrows choose a cabinet" {
@@ -51,7 +42,7 @@ test "digits and arrows choose a cabinet" {
 test "x cancels the chosen job, and admits the next" {
   var player = playing(List.filled(6, working(40)) + [looping(9)])
   player.press("5x")
-  expect player.panel(1, 1)[0].contains("5 CIPHER") and player.screen().contains("0 waiting")
+  expect player.cabinet(4).title() == "5 CIPHER" and player.screen().contains("0 waiting")
   expect player.screen().contains("22:00  PAYROLL in cabinet 5 was canceled after 0 min.")
 }
 
@@ -126,7 +117,7 @@ test "f freezes a copy, which marks the rows that match and then the repeat" {
   player.wait(1500ms)
   player.press("2f")
   player.wait(2s)
-  expect player.panel(3, 0).join("\n") == """
+  expect player.rooms_copy().picture() == """
     ╭ COPY OF 2 ───────╮
     │ A ○ ○ ○ ○ ● ○    │
     │ B ○ ○ ○ ○ ○ ○ =  │
@@ -139,9 +130,9 @@ test "f freezes a copy, which marks the rows that match and then the repeat" {
     """
   expect not player.screen().contains("REPEATS")
   player.wait(3s)
-  expect player.panel(1, 0).count(line => line.contains("=")) == 5
-  expect player.panel(1, 0)[7].contains("REPEATS FOREVER")
-  expect player.panel(3, 0)[7].contains("job has repeated")
+  expect player.cabinet(1).matching_rows() == "ABCDE"
+  expect player.cabinet(1).line(6).contains("REPEATS FOREVER")
+  expect player.rooms_copy().line(6).contains("job has repeated")
 }
 
 test "the copy goes on getting older while its finished job is on show" {
@@ -149,20 +140,20 @@ test "the copy goes on getting older while its finished job is on show" {
   player.press("f")
   player.wait(6s)
   expect player.screen().contains("22:12") and player.screen().contains("FINISHED +10")
-  expect copy_in(player.frame()).line(5) == "12 min ago"
+  expect player.rooms_copy().line(5) == "12 min ago"
 }
 
 test "a letter dims a row of the chosen cabinet and of its copy, until it's pressed again" {
   var player = playing(List.filled(7, working(0b101100)))
   player.press("fa")
-  expect player.panel(0, 0)[1].contains("A • · • • · ·")
-  expect player.panel(3, 0)[1].contains("A • · • • · ·")
-  expect player.panel(0, 0)[2].contains("B ○ ○ ○ ○ ○ ○")
-  expect player.panel(1, 0)[1].contains("A ● ○ ● ● ○ ○")
+  expect player.cabinet(0).line(0).contains("A • · • • · ·")
+  expect player.rooms_copy().line(0).contains("A • · • • · ·")
+  expect player.cabinet(0).line(1).contains("B ○ ○ ○ ○ ○ ○")
+  expect player.cabinet(1).line(0).contains("A ● ○ ● ● ○ ○")
 
   // The next job starts with every row bright, too.
   player.press(each("a", "x"))
-  expect player.panel(0, 0)[1].contains("A ● ○ ● ● ○ ○")
+  expect player.cabinet(0).line(0).contains("A ● ○ ● ● ○ ○")
 }
 
 test "each letter dims the row that bears it, in the chosen cabinet alone" {
@@ -181,7 +172,7 @@ test "dimming the only row that moves doesn't make a repeat" {
   var player = playing([working(40)])
   player.press("af")
   player.wait(5s)
-  expect player.screen().contains("no repeat yet") and not player.panel(0, 0)[1].contains("=")
+  expect player.screen().contains("no repeat yet") and not player.cabinet(0).line(0).contains("=")
 }
 
 test "every pattern of a row looks different, dimmed or not" {
@@ -190,7 +181,7 @@ test "every pattern of a row looks different, dimmed or not" {
   for counter in 1..=63 {
     var player = playing([working(counter)])
     player.press(keys)
-    pictures.add(player.panel(0, 0)[1])
+    pictures.add(player.cabinet(0).line(0))
   }
 
   expect pictures.size == 63
