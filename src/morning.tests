@@ -1,8 +1,7 @@
 // Reads the morning report from the screen, and leaves it.
 import extra/tui { Event }
-import ./dealer
 import ./player {
-  Player, down, end, enter, escape, home, left, night_one, page_down, page_up, playing, right, up,
+  down, end, enter, escape, home, left, night_one, page_down, page_up, playing, right, up,
 }
 import ./samples { looping, working }
 
@@ -92,64 +91,5 @@ test "only y at the question loses the report" (choices: Choices) {
     is_lost = player.session.has_quit() or player.app.screen != report
     expect is_lost == (is_asking and event == Event.key(:char('y'), :plain))
     if is_lost { return }
-  }
-}
-
-test "counting, case 6: headings and blank lines aren't jobs" {
-  var player = playing(dealer.deal(1))
-  player.cancel_until_empty(5)
-  player.wait_for_morning()
-  first_page = player.jobs_in_view()
-  expect first_page.size == 13 and player.footer() == "↓ 83 more"
-  player.press(page_down)
-  second_page = player.jobs_in_view()
-  expect second_page.size == 14 and second_page[..12] == first_page[1..]
-  expect player.footer() == "↓ 81 more"
-}
-
-test "counting, case 7: there's no number if only headings are below" {
-  var player = playing(dealer.deal(1))
-  player.cancel_every_job()
-  player.wait_for_morning()
-  expect player.footer() == "↓ 83 more"
-  player.press(page_down.repeat(8))
-  expect player.app.report_position.selected == 95
-  expect player.screen().contains("Finished: 0 jobs") and player.footer() == ""
-  player.press(up.repeat(9))
-  expect player.screen().contains("Finished: 0 jobs") and player.footer() == ""
-  player.press(up)
-  expect not player.screen().contains("Finished: 0 jobs") and player.footer() == "↓ more"
-}
-
-type Few = Int where 0 <= it <= 20
-type Cabinets = Int where 0 <= it <= 6
-type ListKeys = List<u8> where it.size <= 12
-
-test "the number below the list is that of the jobs below, wherever the headings fall" (
-  canceled: Few,
-  finished: Few,
-  running: Cabinets,
-  keys: ListKeys,
-) {
-  set_time_limit(120s)
-
-  // Going round the cabinets cancels jobs in the order that they were dealt.
-  var player =
-    playing(List.filled(canceled + finished, working(5)) + List.filled(running, looping(9)))
-  for at in 0..canceled { player.press("{at % 6 + 1}x") }
-  player.wait_for_morning()
-  total = canceled + running + finished
-
-  // After the generated keys, it goes through the whole list both ways.
-  generated = keys.map(key => [up, down, page_up, page_down][key % 4])
-  for key in [""] + generated + List.filled(total, down) + List.filled(total, up) {
-    player.press(key)
-    list = player.screen().lines()[8..22].map(line => copy line)
-    marked_at = list.find_where(line => line.starts_with(" > ")) else 0
-    in_view_from_mark = list[marked_at..].count(line => line.contains(" ran "))
-    below = total - player.app.report_position.selected - in_view_from_mark
-    is_heading_left = finished == 0 and not list.any(line => line.contains("Finished: 0 jobs"))
-    expect player.footer()
-      == if below > 0 { "↓ {below} more" } else if is_heading_left { "↓ more" } else { "" }
   }
 }

@@ -1,7 +1,7 @@
 import extra/tui
 import ./eyes { cabinet_at, copy_in, queue_in }
 import ./job { Job }
-import ./machine { Counter, Instruction, Program }
+import ./machine { Instruction, Program }
 import ./samples { counting_to, looping, showing, stuck, working }
 
 fn room_of(night: Night) -> Frame {

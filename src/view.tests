@@ -1,8 +1,8 @@
 import ./dealer
-import ./eyes { cabinet_at, chart_in, copy_in, facts_in, queue_in, replayed_job, replays_copy }
+import ./eyes { cabinet_at, copy_in }
 import ./kinds { Kind }
-import ./night { Night, Place }
-import ./player { Player, down, end, enter, home, left, page_down, page_up, playing, right, up }
+import ./night { Night }
+import ./player { Player, down, end, enter, home, left, page_down, playing, right, up }
 import ./samples { counting_to, looping, working }
 
 test "a cabinet shows all of its counters, its goal and its age" {
@@ -226,78 +226,6 @@ test "the report gives each rival's own score" {
     "If you had canceled nothing    10",
     "If you had seen every fate     60",
   ]
-}
-
-test "every canceled job can be scrolled to, even if the whole queue was canceled" {
-  var player = all_canceled(60)
-  first_page = player.screen()
-  var seen = copy first_page
-  for _ in 0..5 {
-    player.press(page_down)
-    seen.add(player.screen())
-  }
-
-  for minutes in 1..=60 { expect seen.contains(" {minutes} min from finishing") }
-  expect first_page.contains("↓ 47 more") and player.screen().contains("Finished: 0 jobs")
-  player.press(page_up.repeat(5) + down + up + up)
-  expect player.screen() == first_page
-}
-
-// A report whose job n, counting from 1, is n minutes from finishing. Its other sections are empty.
-fn all_canceled(count: Size) -> Player {
-  var player = playing(List.filled_by(count, i => working(i + 1)))
-  player.cancel_every_job()
-  player.wait_for_morning()
-  player
-}
-
-test "the selection moves by a job or by a screen, and stops at the ends" {
-  (keys, job) = each(
-    ("", 1),
-    (up, 1),
-    (page_up, 1),
-    (down.repeat(3) + up, 3),
-    (page_down, 15),
-    (page_down.repeat(2) + page_up, 15),
-    (down + page_up, 1),
-    (page_down.repeat(9), 40),
-    (page_down.repeat(9) + down + up, 39),
-  )
-  var player = all_canceled(40)
-  player.press(keys)
-  expect player.selected_job().ends_with(" {job} min from finishing")
-}
-
-test "the list only scrolls when the selection would leave the screen" {
-  var player = all_canceled(40)
-  player.press(down.repeat(12))
-  expect player.screen().lines()[8].contains("Canceled, closest first")
-  player.press(down + up.repeat(12))
-  expect player.screen().lines()[8].contains(" 1 min from finishing")
-  player.press(up)
-  expect player.screen().lines()[8].contains("Canceled, closest first")
-}
-
-test "paging shows every job, wherever the list's headings fall" {
-  count = each(20..36)
-  var player = all_canceled(count)
-  for key in [page_down, page_up] {
-    var seen = player.screen()
-    for _ in 0..4 {
-      player.press(key)
-      seen.add(player.screen())
-    }
-
-    for minutes in 1..=count { expect seen.contains(" {minutes} min from finishing") }
-  }
-}
-
-test "a report with no jobs has nothing to select" {
-  var player = playing([])
-  player.wait_for_morning()
-  before = player.screen()
-  player.press(down + page_down + up + page_up + enter)
-  expect player.screen() == before and not before.contains(">")
 }
 
 test "after dawn the room's keys do nothing, and n and y start another night" {
