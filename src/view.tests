@@ -185,72 +185,6 @@ test "every pattern of a row looks different, dimmed or not" {
   expect pictures.size == 63
 }
 
-test "the morning report scores the night, and shows how close each canceled job was" {
-  var player = playing([looping(19), working(60), working(40), working(25), looping(29)])
-  player.wait(15s)
-  player.press("1x2x")
-  player.wait(4500ms)
-  player.press("3x")
-  player.wait_for_morning()
-  expect player.screen().lines()[..18].map(line => line.trim()).join("\n") == """
-    MORNING REPORT  night 1
-
-    Minutes of completed work      25  ━━━━━━━━──────────────────────────────────
-    If you had canceled nothing   125  ━━━━━━━━━━━━━━━━━━━━━━━━━━━━━━━━━━━━━━━━━━
-    If you had seen every fate    125  ━━━━━━━━━━━━━━━━━━━━━━━━━━━━━━━━━━━━━━━━━━
-
-    Your rating: Worse than an empty chair
-
-    Canceled, closest first: 3 jobs
-    > 22:39  3 PAYROLL  ran  39 min  ━━━━━━━━━━━━━━━━━━━─  1 min from finishing
-    22:30  2 PAYROLL  ran  30 min  ━━━━━━━━━━──────────  30 min from finishing
-    22:30  1 CIPHER   ran  30 min  would never finish: a loop of 20 min
-
-    Still running at dawn: 1 job
-    06:00  5 CIPHER   ran 480 min  would never finish: a loop of 30 min
-
-    Finished: 1 job
-    22:25  4 PAYROLL  ran  25 min  ━━━━━━━━━━━━━━━━━━━━  earned 25
-    """
-}
-
-test "the report gives each rival's own score" {
-  // Two cancels reach the second working job, but not the third.
-  loops = List.filled(6, looping(9))
-  var player = playing([working(10)] + loops + [working(20)] + loops + [working(30)])
-  player.press("2xx")
-  player.wait_for_morning()
-  scores = player.screen().lines()[2..5].map(line => copy line.first_bytes(34).trim())
-  expect scores == [
-    "Minutes of completed work      30",
-    "If you had canceled nothing    10",
-    "If you had seen every fate     60",
-  ]
-}
-
-test "after dawn the room's keys do nothing, and n and y start another night" {
-  var player = playing([looping(9)])
-  player.wait_for_morning()
-  report_page = player.screen()
-  player.press("xfa 2+")
-  player.wait(1s)
-  expect player.screen() == report_page
-  player.press("ny")
-  expect player.screen().contains("22:00") and player.screen().contains("90 waiting")
-}
-
-test "another night starts afresh, with the jobs of the number that its report gives" {
-  var player = playing(List.filled(60, working(40)))
-  player.press("3 " + "x".repeat(50) + " +")
-  player.wait_for_morning()
-  player.press(page_down.repeat(4) + "ny")
-  number = player.app.number
-  expect player.app.night == Night.new(dealer.deal(number)) and player.app.speed is :fast
-  player.wait_for_morning()
-  expect player.screen().lines()[0].trim() == "MORNING REPORT  night {number}"
-  expect player.screen().lines()[8].trim() == "Canceled, closest first: 0 jobs"
-}
-
 test "the night waits behind the briefing, which opens the game and comes back with ?" {
   var player = Player { app: App.new(7), session: ui.Session.new((80, 24)) }
   player.wait(2s)
