@@ -1,11 +1,67 @@
+// Reads what the room draws. Its keys are tested in view.tests.
 import extra/tui
+import ./dealer
 import ./eyes { cabinet_at, copy_in, queue_in }
 import ./job { Job }
 import ./machine { Instruction, Program }
+import ./player { playing }
 import ./samples { counting_to, looping, showing, stuck, working }
 
 fn room_of(night: Night) -> Frame {
   drawn(paint.blank((80, 24)), App { number: 1, dealt: [], night, screen: :room })
+}
+
+// A cabinet and its lamps
+
+test "a cabinet shows all of its counters, its goal and its age" {
+  var player = playing([working(0b101111)])
+  player.wait(1s)
+  expect player.cabinet(0).picture() == """
+    ┏ 1 PAYROLL ━━━━━━━┓
+    ┃ A ● ○ ● ● ○ ●    ┃
+    ┃ B ○ ○ ○ ○ ○ ○    ┃
+    ┃ C ○ ○ ○ ○ ○ ○    ┃
+    ┃ D ○ ○ ○ ○ ○ ○    ┃
+    ┃ E ○ ○ ○ ○ ○ ○    ┃
+    ┃ until A is dark  ┃
+    ┃ ran 2 min        ┃
+    ┗━━━━━━━━━━━━━━━━━━┛
+    """
+}
+
+test "a finished job shows what it earned, and then its cabinet stands empty" {
+  var player = playing([working(4)])
+  player.wait(2s)
+  expect player.screen().contains("FINISHED +4") and player.screen().contains("Score 4")
+  expect player.screen().contains("22:04  PAYROLL in cabinet 1 finished after 4 min.")
+  player.wait(2s)
+  expect player.cabinet(0).line(2).contains("The queue has")
+}
+
+test "a goal is put in words, and its rows stand out" {
+  (row, other): (Row, Row) = (each(0..5), each(0..5))
+  letters = ["A", "B", "C", "D", "E"]
+  (letter, other_letter) = (letters[row], letters[other])
+  (goal, words, rows): (Goal, Text, Text) = if row == other {
+    each(
+      (:dark(row), "until {letter} is dark", "{letter}"),
+      (:full(row), "until {letter} is full", "{letter}"),
+    )
+  } else {
+    both = letters[min(row, other)] + letters[max(row, other)]
+    (:same(row, other), "until {letter} equals {other_letter}", both)
+  }
+
+  job = stuck([1, 2, 3, 4, 5], goal) else panic("it has no work")
+  panel = cabinet_at(room_of(Night.new([job])), 0)
+  expect panel.line(5) == words and panel.bold_rows() == rows
+}
+
+test "each cabinet shows its own job's lamps" (patterns: [Lamps; 6], dimmed: List<(Place, Row)>) {
+  var night = Night.new(patterns.map(lamps => showing(lamps)))
+  for (place, row) in dimmed { night.toggle_dimming(place, row) }
+  room = room_of(night)
+  for place, lamps in patterns { expect cabinet_at(room, place).lamps() == lamps }
 }
 
 test "every pattern of every row can be read from a cabinet and its copy, dimmed or not" {
@@ -22,11 +78,16 @@ test "every pattern of every row can be read from a cabinet and its copy, dimmed
   }
 }
 
-test "each cabinet shows its own job's lamps" (patterns: [Lamps; 6], dimmed: List<(Place, Row)>) {
-  var night = Night.new(patterns.map(lamps => showing(lamps)))
-  for (place, row) in dimmed { night.toggle_dimming(place, row) }
-  room = room_of(night)
-  for place, lamps in patterns { expect cabinet_at(room, place).lamps() == lamps }
+test "every pattern of a row looks different, dimmed or not" {
+  keys = each("", "a")
+  var pictures = Set<Text>()
+  for counter in 1..=63 {
+    var player = playing([working(counter)])
+    player.press(keys)
+    pictures.add(player.cabinet(0).line(0))
+  }
+
+  expect pictures.size == 63
 }
 
 // How light a color from the gray ramp is, from 0 to 23. The other colors in use are all vivid.
@@ -64,24 +125,7 @@ fn lit_style_at(night: Night, place: Place) -> Style? {
   cabinet_at(room_of(night), place).lamp_cells(0).first_where(cell => cell.char == '●')?.style
 }
 
-test "a goal is put in words, and its rows stand out" {
-  (row, other): (Row, Row) = (each(0..5), each(0..5))
-  letters = ["A", "B", "C", "D", "E"]
-  (letter, other_letter) = (letters[row], letters[other])
-  (goal, words, rows): (Goal, Text, Text) = if row == other {
-    each(
-      (:dark(row), "until {letter} is dark", "{letter}"),
-      (:full(row), "until {letter} is full", "{letter}"),
-    )
-  } else {
-    both = letters[min(row, other)] + letters[max(row, other)]
-    (:same(row, other), "until {letter} equals {other_letter}", both)
-  }
-
-  job = stuck([1, 2, 3, 4, 5], goal) else panic("it has no work")
-  panel = cabinet_at(room_of(Night.new([job])), 0)
-  expect panel.line(5) == words and panel.bold_rows() == rows
-}
+// The copy
 
 test "a row is marked in a cabinet and its copy only while it matches the copy" {
   (row, unchanged): (Row, Str) =
@@ -99,10 +143,35 @@ test "a row is marked in a cabinet and its copy only while it matches the copy" 
     and cabinet_at(room, 0).line(6) == "ran 1 min"
 }
 
+test "the copy goes on getting older while its finished job is on show" {
+  var player = playing([working(10)])
+  player.press("f")
+  player.wait(6s)
+  expect player.screen().contains("22:12") and player.screen().contains("FINISHED +10")
+  expect player.rooms_copy().line(5) == "12 min ago"
+}
+
+// Around the cabinets
+
+test "the header shows the time, the speed and whether the night is paused" {
+  (keys, pace) = each(("", "steady"), ("-", "slow"), ("+", "fast"), (" ", "PAUSED"))
+  var player = playing([])
+  for _ in 0..125 { player.app.pass_minute() }
+  player.press(keys)
+  expect player.header()[4..] == ["00:05", "━".repeat(6) + "─".repeat(18), pace, "Score", "0"]
+}
+
 test "the queue shows its first five jobs in order, and how many wait" {
   (payroll, cipher, ledger) = (working(9), looping(9), showing([0; 5]))
   night = Night.new(List.filled(6, payroll) + [cipher, ledger, ledger, payroll, cipher, ledger])
   panel = queue_in(room_of(night))
   expect List.filled_by(7, at => panel.line(at))
     == ["CIPHER", "LEDGER", "LEDGER", "PAYROLL", "CIPHER", "", "6 waiting"]
+}
+
+test "the advice on the chosen job is named, and fits on the screen" {
+  kind = each(Kind.all)
+  var player = playing([working(40)] + dealer.deal(1).filter(job => job.kind == kind))
+  player.press("2")
+  expect player.screen().lines()[19].trim() == "{kind.title}: {kind.advice}"
 }

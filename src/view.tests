@@ -1,34 +1,8 @@
 import ./dealer
 import ./eyes { cabinet_at, copy_in }
-import ./kinds { Kind }
 import ./night { Night }
 import ./player { Player, down, end, enter, home, left, page_down, playing, right, up }
 import ./samples { counting_to, looping, working }
-
-test "a cabinet shows all of its counters, its goal and its age" {
-  var player = playing([working(0b101111)])
-  player.wait(1s)
-  expect player.cabinet(0).picture() == """
-    ┏ 1 PAYROLL ━━━━━━━┓
-    ┃ A ● ○ ● ● ○ ●    ┃
-    ┃ B ○ ○ ○ ○ ○ ○    ┃
-    ┃ C ○ ○ ○ ○ ○ ○    ┃
-    ┃ D ○ ○ ○ ○ ○ ○    ┃
-    ┃ E ○ ○ ○ ○ ○ ○    ┃
-    ┃ until A is dark  ┃
-    ┃ ran 2 min        ┃
-    ┗━━━━━━━━━━━━━━━━━━┛
-    """
-}
-
-test "a finished job shows what it earned, and then its cabinet stands empty" {
-  var player = playing([working(4)])
-  player.wait(2s)
-  expect player.screen().contains("FINISHED +4") and player.screen().contains("Score 4")
-  expect player.screen().contains("22:04  PAYROLL in cabinet 1 finished after 4 min.")
-  player.wait(2s)
-  expect player.cabinet(0).line(2).contains("The queue has")
-}
 
 test "digits and arrows choose a cabinet" {
   (keys, place) = each(("6", 5), ("37", 2), (right, 1), (left, 5), (down, 3), ("5" + up, 1))
@@ -53,14 +27,6 @@ test "the night can be paused, slowed and hurried" {
   before = player.app.night.minute
   player.wait(2s)
   expect player.app.night.minute - before == minutes
-}
-
-test "the header shows the time, the speed and whether the night is paused" {
-  (keys, pace) = each(("", "steady"), ("-", "slow"), ("+", "fast"), (" ", "PAUSED"))
-  var player = playing([])
-  for _ in 0..125 { player.app.pass_minute() }
-  player.press(keys)
-  expect player.header()[4..] == ["00:05", "━".repeat(6) + "─".repeat(18), pace, "Score", "0"]
 }
 
 test "freezing, dimming and canceling work while the night is paused" {
@@ -133,14 +99,6 @@ test "f freezes a copy, which marks the rows that match and then the repeat" {
   expect player.rooms_copy().line(6).contains("job has repeated")
 }
 
-test "the copy goes on getting older while its finished job is on show" {
-  var player = playing([working(10)])
-  player.press("f")
-  player.wait(6s)
-  expect player.screen().contains("22:12") and player.screen().contains("FINISHED +10")
-  expect player.rooms_copy().line(5) == "12 min ago"
-}
-
 test "a letter dims a row of the chosen cabinet and of its copy, until it's pressed again" {
   var player = playing(List.filled(7, working(0b101100)))
   player.press("fa")
@@ -171,18 +129,6 @@ test "dimming the only row that moves doesn't make a repeat" {
   player.press("af")
   player.wait(5s)
   expect player.screen().contains("no repeat yet") and not player.cabinet(0).line(0).contains("=")
-}
-
-test "every pattern of a row looks different, dimmed or not" {
-  keys = each("", "a")
-  var pictures = Set<Text>()
-  for counter in 1..=63 {
-    var player = playing([working(counter)])
-    player.press(keys)
-    pictures.add(player.cabinet(0).line(0))
-  }
-
-  expect pictures.size == 63
 }
 
 test "the night waits behind the briefing, which opens the game and comes back with ?" {
@@ -243,11 +189,4 @@ test "whatever keys are pressed, the room looks the same until the lamps differ"
     // Runs have colors as well as text.
     expect players[0].frame().runs() == players[1].frame().runs()
   }
-}
-
-test "the advice on the chosen job is named, and fits on the screen" {
-  kind = each(Kind.all)
-  var player = playing([working(40)] + dealer.deal(1).filter(job => job.kind == kind))
-  player.press("2")
-  expect player.screen().lines()[19].trim() == "{kind.title}: {kind.advice}"
 }
