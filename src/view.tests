@@ -1,8 +1,37 @@
+// Presses keys before dawn, and resizes the terminal.
 import ./dealer
 import ./eyes { cabinet_at, copy_in }
 import ./night { Night }
 import ./player { Player, down, end, enter, home, left, page_down, playing, right, up }
 import ./samples { counting_to, looping, working }
+
+// The briefing, and quitting
+
+test "the night waits behind the briefing, which opens the game and comes back with ?" {
+  var player = Player { app: App.new(7), session: ui.Session.new((80, 24)) }
+  player.wait(2s)
+  expect player.screen().contains("night 7") and player.screen().contains("if you let them.")
+  player.press(each(" ", "\r", "\x1b"))
+  player.wait(1s)
+  player.press("?x")
+  player.wait(2s)
+  expect player.screen().contains("entire state")
+  expect player.app.night.minute == 2 and player.app.night.log.is_empty()
+}
+
+test "quitting in the middle of the night asks first, and the night waits for the answer" {
+  var player = playing([working(40)])
+  player.wait(1s)
+  player.press(each("q", "?q", "qq"))
+  player.wait(2s)
+  expect player.screen().contains("Go home") and player.screen().contains("ran 2 min")
+  player.press("n")
+  expect not player.session.has_quit() and not player.screen().contains("Go home")
+  player.press("qy")
+  expect player.session.has_quit()
+}
+
+// The room's keys
 
 test "digits and arrows choose a cabinet" {
   (keys, place) = each(("6", 5), ("37", 2), (right, 1), (left, 5), (down, 3), ("5" + up, 1))
@@ -16,64 +45,6 @@ test "x cancels the chosen job, and admits the next" {
   player.press("5x")
   expect player.cabinet(4).title() == "5 CIPHER" and player.screen().contains("0 waiting")
   expect player.screen().contains("22:00  PAYROLL in cabinet 5 was canceled after 0 min.")
-}
-
-test "the night can be paused, slowed and hurried" {
-  (keys, minutes) =
-    each(("", 4), (" ", 0), ("  ", 4), ("--", 2), ("+-", 4), ("-+", 4), ("++", 16), ("=", 16))
-  var player = playing([])
-  player.press(keys)
-  player.wait(1s)
-  before = player.app.night.minute
-  player.wait(2s)
-  expect player.app.night.minute - before == minutes
-}
-
-test "freezing, dimming and canceling work while the night is paused" {
-  var player = playing([working(40), working(40)])
-  player.press(" fb2x")
-  room = player.frame()
-  expect player.app.is_paused and copy_in(room).lamps() == working(40).start
-  expect cabinet_at(room, 0).dimmed_rows() == "B" and cabinet_at(room, 1).lamps() is none
-}
-
-test "the night waits while the terminal is too small for all of the lamps" {
-  var player = playing([working(40)])
-  player.session.resize(each((79, 24), (80, 23)))
-  player.press("")
-  player.press("x")
-  player.wait(2s)
-  expect player.screen().contains("80 by 24") and player.app.night == Night.new([working(40)])
-  player.session.resize((120, 40))
-  player.press("")
-  player.wait(1s)
-  expect player.screen().contains("ran 2 min")
-}
-
-test "q quits while the terminal is too small" {
-  var player = playing([working(40)])
-  player.session.resize((40, 10))
-  player.press("")
-  player.press("q")
-  expect player.session.has_quit()
-}
-
-test "a larger terminal shows the whole room, in its middle" {
-  (columns, rows, margin, top) = each((81, 25, 0, 0), (82, 26, 1, 1), (120, 40, 20, 8))
-  var player = playing(dealer.deal(1))
-  smallest = player.screen().lines().map(line => " ".repeat(margin) + line)
-  player.session.resize((columns, rows))
-  player.press("")
-  larger = player.screen()
-  for at, line in smallest {
-    expect larger.lines()[top + at].trim_end() == line.trim_end()
-  }
-}
-
-test "a screen of any size can be drawn" (columns: u8, rows: u8) {
-  var player = playing([working(40)])
-  player.session.resize((Int(columns), Int(rows)))
-  _ = player.screen()
 }
 
 test "f freezes a copy, which marks the rows that match and then the repeat" {
@@ -131,28 +102,23 @@ test "dimming the only row that moves doesn't make a repeat" {
   expect player.screen().contains("no repeat yet") and not player.cabinet(0).line(0).contains("=")
 }
 
-test "the night waits behind the briefing, which opens the game and comes back with ?" {
-  var player = Player { app: App.new(7), session: ui.Session.new((80, 24)) }
-  player.wait(2s)
-  expect player.screen().contains("night 7") and player.screen().contains("if you let them.")
-  player.press(each(" ", "\r", "\x1b"))
+test "the night can be paused, slowed and hurried" {
+  (keys, minutes) =
+    each(("", 4), (" ", 0), ("  ", 4), ("--", 2), ("+-", 4), ("-+", 4), ("++", 16), ("=", 16))
+  var player = playing([])
+  player.press(keys)
   player.wait(1s)
-  player.press("?x")
+  before = player.app.night.minute
   player.wait(2s)
-  expect player.screen().contains("entire state")
-  expect player.app.night.minute == 2 and player.app.night.log.is_empty()
+  expect player.app.night.minute - before == minutes
 }
 
-test "quitting in the middle of the night asks first, and the night waits for the answer" {
-  var player = playing([working(40)])
-  player.wait(1s)
-  player.press(each("q", "?q", "qq"))
-  player.wait(2s)
-  expect player.screen().contains("Go home") and player.screen().contains("ran 2 min")
-  player.press("n")
-  expect not player.session.has_quit() and not player.screen().contains("Go home")
-  player.press("qy")
-  expect player.session.has_quit()
+test "freezing, dimming and canceling work while the night is paused" {
+  var player = playing([working(40), working(40)])
+  player.press(" fb2x")
+  room = player.frame()
+  expect player.app.is_paused and copy_in(room).lamps() == working(40).start
+  expect cabinet_at(room, 0).dimmed_rows() == "B" and cabinet_at(room, 1).lamps() is none
 }
 
 test "whatever keys are pressed, the room looks the same until the lamps differ" (keys: List<u8>) {
@@ -189,4 +155,45 @@ test "whatever keys are pressed, the room looks the same until the lamps differ"
     // Runs have colors as well as text.
     expect players[0].frame().runs() == players[1].frame().runs()
   }
+}
+
+// The terminal's size
+
+test "the night waits while the terminal is too small for all of the lamps" {
+  var player = playing([working(40)])
+  player.session.resize(each((79, 24), (80, 23)))
+  player.press("")
+  player.press("x")
+  player.wait(2s)
+  expect player.screen().contains("80 by 24") and player.app.night == Night.new([working(40)])
+  player.session.resize((120, 40))
+  player.press("")
+  player.wait(1s)
+  expect player.screen().contains("ran 2 min")
+}
+
+test "q quits while the terminal is too small" {
+  var player = playing([working(40)])
+  player.session.resize((40, 10))
+  player.press("")
+  player.press("q")
+  expect player.session.has_quit()
+}
+
+test "a larger terminal shows the whole room, in its middle" {
+  (columns, rows, margin, top) = each((81, 25, 0, 0), (82, 26, 1, 1), (120, 40, 20, 8))
+  var player = playing(dealer.deal(1))
+  smallest = player.screen().lines().map(line => " ".repeat(margin) + line)
+  player.session.resize((columns, rows))
+  player.press("")
+  larger = player.screen()
+  for at, line in smallest {
+    expect larger.lines()[top + at].trim_end() == line.trim_end()
+  }
+}
+
+test "a screen of any size can be drawn" (columns: u8, rows: u8) {
+  var player = playing([working(40)])
+  player.session.resize((Int(columns), Int(rows)))
+  _ = player.screen()
 }
