@@ -1,10 +1,11 @@
 // Reads the morning report from the screen, and leaves it.
 import extra/tui { Event }
+import ./dealer
+import ./night { Night }
 import ./player {
   down, end, enter, escape, home, left, night_one, page_down, page_up, playing, right, up,
 }
 import ./samples { looping, working }
-import ./dealer
 
 // What the report says
 
@@ -154,7 +155,7 @@ test "another night starts afresh, with the jobs of the number that its report g
   player.wait_for_morning()
   player.press(page_down.repeat(4) + "ny")
   number = player.app.number
-  expect player.app.night == night.Night.new(dealer.deal(number)) and player.app.speed is :fast
+  expect player.app.night == Night.new(dealer.deal(number)) and player.app.speed is :fast
   player.wait_for_morning()
   expect player.screen().lines()[0].trim() == "MORNING REPORT  night {number}"
   expect player.screen().lines()[8].trim() == "Canceled, closest first: 0 jobs"

@@ -2,7 +2,7 @@
 import ./dealer
 import ./eyes { cabinet_at, copy_in }
 import ./night { Night }
-import ./player { Player, down, end, enter, home, left, page_down, playing, right, up }
+import ./player { Player, down, end, enter, left, page_down, playing, right, up }
 import ./samples { counting_to, looping, working }
 
 // The briefing, and quitting
