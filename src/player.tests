@@ -7,6 +7,7 @@ import ./eyes { Chart, Panel, cabinet_at, chart_in, copy_in, facts_in, replayed_
 import ./job { Job }
 import ./machine { Lamps }
 import ./night { Night, Place }
+import ./samples { working }
 import ./view
 
 pub const up = "\x1b[A"
@@ -45,6 +46,13 @@ pub fn played(take jobs: List<Job>, moves: [(Int, Str)]) -> Player {
 }
 
 pub fn night_one(moves: [(Int, Str)]) -> Player { played(dealer.deal(1), moves) }
+
+// Opens the replay of a job that was canceled at minute 20 of 60, after these keys in the room.
+pub fn replaying(room_keys: Str = "") -> Player {
+  var player = played([working(60)], [(20, room_keys + "x")])
+  player.press(enter)
+  player
+}
 
 pub fn Player.frame(edit self) -> Frame {
   @session.render((edit provider) => with ui.View = edit provider { view.show(edit @app) })
