@@ -1,4 +1,5 @@
-// Opens replays from the report, and reads them from the screen.
+// Opens replays from the report, and reads them from the screen. A replay's own copy is tested in
+// replay_copy.tests.
 import ./dealer
 import ./eyes { replayed_job }
 import ./kinds { Kind }
@@ -9,7 +10,22 @@ import ./player {
 }
 import ./samples { looping, stuck, working }
 
-test "case 1: a loop that met the dawn" {
+// Where a replay opens and ends, and what it says of the job
+
+test "a replay shows its job's kind, goal and advice" {
+  kind = each(Kind.all)
+  job = dealer.deal(1).first_where(dealt => dealt.kind == kind) else panic("none was dealt")
+  var player = playing([job])
+  goal = player.cabinet(0).line(5)
+  player.wait_for_morning()
+  player.press(enter)
+  lines = player.screen().lines().map(line => copy line.trim())
+  expect lines[1].starts_with("╭ 1 {kind.title} ─") and lines.has("{kind.title}: {kind.advice}")
+  expect lines.has("Minutes are counted from the job's admission.")
+  expect replayed_job(player.frame()).line(5) == goal
+}
+
+test "a loop that met the dawn opens there, and goes back to its admission" {
   var player = night_one([])
   player.press(up)
   expect player.selected_job().starts_with("06:00 1 BACKUP")
@@ -34,7 +50,7 @@ test "case 1: a loop that met the dawn" {
   expect player.selected_job().starts_with("22:54 4 CIPHER")
 }
 
-test "case 2: a working job that was canceled" {
+test "a canceled working job plays on to its finish, and still earns nothing" {
   var player = night_one([(50, "4x")])
   player.open("22:50 4 CIPHER")
   expect player.minute() == 50
@@ -52,35 +68,24 @@ test "case 2: a working job that was canceled" {
   expect player.selected_job() == "22:50 4 CIPHER ran 50 min 4 min from finishing"
 }
 
-test "case 3: a copy that's frozen just before its loop begins, or just as it does" {
-  (minute, outcome) = each(
-    (51, "Your last copy was frozen at 51, before the loop began."),
-    (52, "Your copy matched at 112."),
-  )
-  var player = night_one([(minute, "5f")])
-  player.open("06:00 5 SEATING")
-  expect player.facts()
-    .ends_with("Its loop begins at 52 and first repeats at 112. THE NIGHT'S COPY {outcome}")
+test "a job that finished on the stroke of six opens at its finish, with its points" {
+  var player = night_one([(368, "5x")])
+  player.open("06:00 5 CIPHER ran 112 min earned 112")
+  expect player.minute() == 112 and player.status() == "FINISHED +112"
+  expect player.facts() == "It finished at 112. It earned a point for each minute."
+  expect player.lamps() == [0b100110, 0b000000, 0b000000, 0b110100, 0b111111]
 }
 
-test "case 4: a copy that moves on a minute too soon" {
-  var player = night_one([(10, "6f"), (33, "1f")])
-  player.open("06:00 6 PAYROLL")
-  expect player.facts()
-    .ends_with("Your last copy, frozen at 10, was given up too soon. It would have matched at 34.")
+test "a finish after dawn would have happened, and only its own minute says so" {
+  var player = played(List.filled(6, looping(9)) + [working(11)], [(470, "x")])
+  player.open("06:00 1 PAYROLL")
+  expect player.minute() == 10 and player.status() == "minute 10"
+  player.press(page_down)
+  expect player.minute() == 11 and player.status() == "would have finished"
+  expect player.facts() == "It met the dawn at 10. Given the time, it finishes at 11."
 }
 
-test "case 4: a copy that matched, whatever was done next" {
-  var player = night_one([(10, "6f"), (34, "1f")])
-  player.open("06:00 6 PAYROLL")
-  expect player.facts().ends_with("Your copy matched at 34.")
-
-  player = night_one([(10, "6f"), (34, "1f"), (40, "6f"), (45, "x")])
-  player.open("22:45 6 PAYROLL")
-  expect player.facts().ends_with("Your copy matched at 34.")
-}
-
-test "case 5: a canceled loop runs on for one whole loop" {
+test "a canceled loop runs on for one whole loop, and its stuck lamps make stripes" {
   var player = night_one([(72, "6x")])
   player.open("23:12 6 PAYROLL")
   expect player.minute() == 72
@@ -98,7 +103,7 @@ test "case 5: a canceled loop runs on for one whole loop" {
   }
 }
 
-test "case 6: a dimmed job that was canceled before its loop began" {
+test "a loop that was canceled before it began goes round twice, with no row dimmed" {
   var player = night_one([(0, "5bx")])
   player.open("22:00 5 SEATING")
   expect player.minute() == 0 and replayed_job(player.frame()).dimmed_rows() == ""
@@ -116,15 +121,15 @@ test "case 6: a dimmed job that was canceled before its loop began" {
   expect player.minute() == 52 and player.lamps() == repeated
 }
 
-test "case 7: a job that finished at dawn" {
-  var player = night_one([(368, "5x")])
-  player.open("06:00 5 CIPHER ran 112 min earned 112")
-  expect player.minute() == 112 and player.status() == "FINISHED +112"
-  expect player.facts() == "It finished at 112. It earned a point for each minute."
-  expect player.lamps() == [0b100110, 0b000000, 0b000000, 0b110100, 0b111111]
+test "a replay ends one loop after a late cancel, or at a working job's finish" {
+  (minute, keys, job, last) =
+    each((72, "6x", "23:12 6 PAYROLL", 96), (0, "4x", "22:00 4 CIPHER", 54))
+  var player = night_one([(minute, keys)])
+  player.open(job)
+  expect player.minute() == minute and player.last_minute() == last
 }
 
-test "case 8: every job was canceled at once" {
+test "each of 96 jobs canceled on sight opens at minute 0, and q returns to the report" {
   var player = playing(dealer.deal(1))
   player.cancel_every_job()
   player.wait_for_morning()
@@ -141,27 +146,56 @@ test "case 8: every job was canceled at once" {
   }
 }
 
-test "a finish after dawn would have happened, and only its own minute says so" {
-  var player = played(List.filled(6, looping(9)) + [working(11)], [(470, "x")])
-  player.open("06:00 1 PAYROLL")
-  expect player.minute() == 10 and player.status() == "minute 10"
-  player.press(page_down)
-  expect player.minute() == 11 and player.status() == "would have finished"
-  expect player.facts() == "It met the dawn at 10. Given the time, it finishes at 11."
+// What became of the night's copy
+
+test "a copy from the minute before the loop was too early, and one from its first matched" {
+  (minute, outcome) = each(
+    (51, "Your last copy was frozen at 51, before the loop began."),
+    (52, "Your copy matched at 112."),
+  )
+  var player = night_one([(minute, "5f")])
+  player.open("06:00 5 SEATING")
+  expect player.facts()
+    .ends_with("Its loop begins at 52 and first repeats at 112. THE NIGHT'S COPY {outcome}")
 }
 
-test "a replay shows its job's kind, goal and advice" {
-  kind = each(Kind.all)
-  job = dealer.deal(1).first_where(dealt => dealt.kind == kind) else panic("none was dealt")
-  var player = playing([job])
-  goal = player.cabinet(0).line(5)
-  player.wait_for_morning()
-  player.press(enter)
-  lines = player.screen().lines().map(line => copy line.trim())
-  expect lines[1].starts_with("╭ 1 {kind.title} ─") and lines.has("{kind.title}: {kind.advice}")
-  expect lines.has("Minutes are counted from the job's admission.")
-  expect replayed_job(player.frame()).line(5) == goal
+test "a copy that moved on a minute before its match was given up too soon" {
+  var player = night_one([(10, "6f"), (33, "1f")])
+  player.open("06:00 6 PAYROLL")
+  expect player.facts()
+    .ends_with("Your last copy, frozen at 10, was given up too soon. It would have matched at 34.")
 }
+
+test "a copy can be given up by a cancel, by dawn or for a later copy of the same job" {
+  (moves, frozen_at): (List<(Int, Str)>, Int) = each(
+    ([(5, "f"), (14, "x")], 5),
+    ([(471, "f")], 471),
+    ([(0, "f"), (30, "f"), (39, "f"), (48, "x")], 39),
+  )
+  var player = played([looping(9)], moves)
+  player.press(enter)
+  expect player.facts().ends_with(
+    "frozen at {frozen_at}, was given up too soon. It would have matched at {frozen_at + 10}."
+  )
+}
+
+test "a copy that matched is said to have, whatever was done next" {
+  var player = night_one([(10, "6f"), (34, "1f")])
+  player.open("06:00 6 PAYROLL")
+  expect player.facts().ends_with("Your copy matched at 34.")
+
+  player = night_one([(10, "6f"), (34, "1f"), (40, "6f"), (45, "x")])
+  player.open("22:45 6 PAYROLL")
+  expect player.facts().ends_with("Your copy matched at 34.")
+}
+
+test "a working job's copy isn't explained" {
+  var player = played([working(30)], [(5, "f"), (20, "x")])
+  player.press(enter)
+  expect player.facts() == "It was canceled at 20. Given the time, it finishes at 30."
+}
+
+// Moving and playing
 
 test "a replay opens paused, and space plays and pauses it" {
   var player = replaying()
@@ -235,6 +269,8 @@ test "play waits while the terminal is too small" {
   expect player.minute() == 24
 }
 
+// The chart
+
 test "the chart starts on the first row that the goal names, and stops at A and E" {
   (goal, keys, letter): (Goal, Text, Str) = each(
     (:dark(2), "", "C"),
@@ -260,31 +296,4 @@ test "choosing another row doesn't pause" {
   player.press(" " + down + up)
   player.wait(1s)
   expect player.minute() == 22
-}
-
-test "a copy can be given up by a cancel, by dawn or for a later copy of the same job" {
-  (moves, frozen_at): (List<(Int, Str)>, Int) = each(
-    ([(5, "f"), (14, "x")], 5),
-    ([(471, "f")], 471),
-    ([(0, "f"), (30, "f"), (39, "f"), (48, "x")], 39),
-  )
-  var player = played([looping(9)], moves)
-  player.press(enter)
-  expect player.facts().ends_with(
-    "frozen at {frozen_at}, was given up too soon. It would have matched at {frozen_at + 10}."
-  )
-}
-
-test "a working job's copy isn't explained" {
-  var player = played([working(30)], [(5, "f"), (20, "x")])
-  player.press(enter)
-  expect player.facts() == "It was canceled at 20. Given the time, it finishes at 30."
-}
-
-test "a loop's end, case 5: a late cancel and a working job keep their ends" {
-  (minute, keys, job, last) =
-    each((72, "6x", "23:12 6 PAYROLL", 96), (0, "4x", "22:00 4 CIPHER", 54))
-  var player = night_one([(minute, keys)])
-  player.open(job)
-  expect player.minute() == minute and player.last_minute() == last
 }
