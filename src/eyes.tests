@@ -36,6 +36,12 @@ pub fn Panel.title(self) -> Text {
   words[1..words.size - 1].join(" ")
 }
 
+pub fn Panel.has_heavy_border(self) -> Bool {
+  @cells.all(
+    line => line[0].char is '┏' | '┃' | '┗' and line[line.size - 1].char is '┓' | '┃' | '┛'
+  )
+}
+
 // Lines are counted inside the border, so line 0 has row A.
 pub fn Panel.line(self, at: Size) -> Text { text_in(@inside(at)).trim() }
 

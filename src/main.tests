@@ -19,6 +19,13 @@ test "q quits, and the terminal is put back" {
   expect Stdout.out.contains("was canceled")
 }
 
+test "q in the briefing at 22:00 ends the game at once, even after a look at the room" {
+  run_as_written()
+  Env.arguments = ["--night", "1"]
+  Stdin.after(1s, each("q", "  ?q"))
+  expect main() == 0 and not Stdout.out.contains("Go home")
+}
+
 test "Ctrl-C isn't a success" {
   run_as_written()
   Stdin.after(1s, "\x03")

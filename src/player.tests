@@ -33,6 +33,13 @@ pub fn playing(take jobs: List<Job>) -> Player {
   player
 }
 
+// The room on night 1, paused at 22:00.
+pub fn paused_night_one() -> Player {
+  var player = playing(dealer.deal(1))
+  player.press(" ")
+  player
+}
+
 // Plays these jobs until dawn. Each move has the minute of the night, and the keys to press then.
 pub fn played(take jobs: List<Job>, moves: [(Int, Str)]) -> Player {
   var player = playing(jobs)
@@ -113,6 +120,16 @@ pub fn Player.last_line(edit self) -> Text { @screen().lines()[23].trim() }
 pub fn Player.cabinet(edit self, place: Place) -> Panel { cabinet_at(@frame(), place) }
 
 pub fn Player.rooms_copy(edit self) -> Panel { copy_in(@frame()) }
+
+// The numbers of the cabinets that have the heavy border.
+pub fn Player.chosen_cabinets(edit self) -> List<Int> {
+  room = @frame()
+  [1, 2, 3, 4, 5, 6].filter(number => cabinet_at(room, number - 1).has_heavy_border())
+}
+
+pub fn Player.advice(edit self) -> Text { @screen().lines()[19].trim() }
+
+pub fn Player.log_line(edit self) -> Text { @screen().lines()[20].trim() }
 
 // Reading the report
 

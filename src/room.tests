@@ -4,7 +4,7 @@ import ./dealer
 import ./eyes { cabinet_at, copy_in, queue_in }
 import ./job { Job }
 import ./machine { Instruction, Program }
-import ./player { playing }
+import ./player { paused_night_one, playing }
 import ./samples { counting_to, looping, showing, stuck, working }
 
 fn room_of(night: Night) -> Frame {
@@ -36,6 +36,16 @@ test "a finished job shows what it earned, and then its cabinet stands empty" {
   expect player.screen().contains("22:04  PAYROLL in cabinet 1 finished after 4 min.")
   player.wait(2s)
   expect player.cabinet(0).line(2).contains("The queue has")
+}
+
+test "an empty cabinet keeps its number and the heavy border, and has no advice" {
+  var player = paused_night_one()
+  player.cancel_until_empty(5)
+  panel = player.cabinet(5)
+  expect panel.line(2) == "The queue has" and panel.line(3) == "run out."
+  expect panel.title() == "6" and player.chosen_cabinets() == [6]
+  expect player.advice() == ""
+  expect player.log_line() == "22:00  MAILING in cabinet 6 was canceled after 0 min."
 }
 
 test "a goal is put in words, and its rows stand out" {
@@ -173,5 +183,5 @@ test "the advice on the chosen job is named, and fits on the screen" {
   kind = each(Kind.all)
   var player = playing([working(40)] + dealer.deal(1).filter(job => job.kind == kind))
   player.press("2")
-  expect player.screen().lines()[19].trim() == "{kind.title}: {kind.advice}"
+  expect player.advice() == "{kind.title}: {kind.advice}"
 }

@@ -1,8 +1,11 @@
 // Presses keys before dawn, and resizes the terminal.
 import ./dealer
 import ./eyes { cabinet_at, copy_in }
+import ./kinds { Kind }
 import ./night { Night }
-import ./player { Player, down, end, enter, left, page_down, playing, right, up }
+import ./player {
+  Player, down, end, enter, escape, left, page_down, paused_night_one, playing, right, up,
+}
 import ./samples { counting_to, looping, working }
 
 // The briefing, and quitting
@@ -31,6 +34,21 @@ test "quitting in the middle of the night asks first, and the night waits for th
   expect player.session.has_quit()
 }
 
+test "the room comes back as it was, and still paused, from the question and from the briefing" {
+  var player = paused_night_one()
+  room = player.frame().runs()
+  player.press("q")
+  expect player.screen().contains("Go home before morning? There will be no report.")
+  player.press(escape)
+  expect player.frame().runs() == room
+  player.press("?")
+  expect player.screen().contains("entire state")
+  player.press(" ")
+  expect player.frame().runs() == room
+  player.wait(1s)
+  expect player.header().has("22:00") and player.is_paused()
+}
+
 // The room's keys
 
 test "digits and arrows choose a cabinet" {
@@ -38,6 +56,21 @@ test "digits and arrows choose a cabinet" {
   var player = playing([])
   player.press(keys)
   expect player.app.selected == place
+}
+
+test "the heavy border and the advice follow the choice of cabinet" {
+  var player = paused_night_one()
+  steps: [(Text, Int, Kind); 3] = [
+    ("5", 5, :seating),
+    (down, 2, :backup),
+    ("6" + right, 1, :ledger),
+  ]
+  for (keys, number, kind) in steps {
+    player.press(keys)
+    expect player.chosen_cabinets() == [number]
+    expect player.cabinet(number - 1).title() == "{number} {kind.title}"
+    expect player.advice() == "{kind.title}: {kind.advice}"
+  }
 }
 
 test "x cancels the chosen job, and admits the next" {
