@@ -45,10 +45,28 @@ pub fn Panel.has_heavy_border(self) -> Bool {
 // Lines are counted inside the border, so line 0 has row A.
 pub fn Panel.line(self, at: Size) -> Text { text_in(@inside(at)).trim() }
 
+pub fn Panel.all_lines(self) -> List<Text> { List.filled_by(7, at => @line(at)) }
+
 fn Panel.inside(self, at: Size) -> [Cell] { @cells[1 + at][1..@cells[0].size - 1] }
 
 pub fn Panel.lamp_cells(self, row: Size) -> List<Cell> {
   @inside(row).filter(cell => cell.char is '●' | '○' | '•' | '·')
+}
+
+// Each style that a lit lamp has, once.
+pub fn Panel.lit_styles(self) -> List<Style> {
+  styles_of(@cells.flat_map(line => line.filter(cell => cell.char == '●')))
+}
+
+// Each style that the words on this line have, once.
+pub fn Panel.line_styles(self, at: Size) -> List<Style> {
+  styles_of(@inside(at).filter(cell => cell.char != ' '))
+}
+
+fn styles_of(cells: [Cell]) -> List<Style> {
+  var styles = List<Style>()
+  for cell in cells { styles.push_unique(cell.style) }
+  styles
 }
 
 // Returns none unless all 30 lamps are there.

@@ -61,6 +61,13 @@ pub fn replaying(room_keys: Str = "") -> Player {
   player
 }
 
+// Opens, at minute 0 of 54, the working CIPHER in cabinet 4 on night 1.
+pub fn replaying_cipher() -> Player {
+  var player = night_one([(0, "4x")])
+  player.open("22:00 4 CIPHER")
+  player
+}
+
 pub fn Player.frame(edit self) -> Frame {
   @session.render((edit provider) => with ui.View = edit provider { view.show(edit @app) })
 }
@@ -160,6 +167,8 @@ pub fn Player.footer(edit self) -> Text { @screen().lines()[22].trim() }
 pub fn Player.minute(edit self) -> Int? { @header()[2].to_int() }
 
 pub fn Player.last_minute(edit self) -> Int? { @header()[4].to_int() }
+
+pub fn Player.progress_bar(edit self) -> Text { @header()[5] }
 
 pub fn Player.lamps(edit self) -> Lamps? { replayed_job(@frame()).lamps() }
 

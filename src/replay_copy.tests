@@ -1,6 +1,8 @@
 // Freezes a replay's own copy, and watches for its mark.
+import ./eyes { replayed_job, replays_copy }
 import ./player {
-  Player, end, enter, escape, home, left, night_one, page_down, page_up, played, replaying, right,
+  Player, end, enter, escape, home, left, night_one, page_down, page_up, played, replaying,
+  replaying_cipher, right,
 }
 import ./samples { looping, working }
 
@@ -12,6 +14,22 @@ fn replaying_payroll() -> Player {
 }
 
 // Freezing
+
+test "until something is frozen, the replay's copy says what f does" {
+  var player = replaying_cipher()
+  panel = replays_copy(player.frame())
+  expect panel.title() == "REPLAY'S COPY"
+  expect panel.all_lines()
+    == ["", "Press f to hold", "one pattern here", "and see whether", "it comes back.", "", ""]
+}
+
+test "the goal's row letter is bold in the job's panel, and not in the copy's" {
+  var player = replaying_cipher()
+  panel = replayed_job(player.frame())
+  expect panel.line(5) == "until D is dark" and panel.bold_rows() == "D"
+  player.press("f")
+  expect player.frozen_at() == 0 and replays_copy(player.frame()).bold_rows() == ""
+}
 
 test "f takes the minute shown, and play goes on without losing a beat" {
   var player = replaying()

@@ -4,9 +4,10 @@ import ./dealer
 import ./eyes { replayed_job }
 import ./kinds { Kind }
 import ./machine { Goal, Lamps }
+import ./paint { amber, green, red }
 import ./player {
   down, end, enter, escape, home, left, night_one, page_down, page_up, played, playing, replaying,
-  right, up,
+  replaying_cipher, right, up,
 }
 import ./samples { looping, stuck, working }
 
@@ -66,6 +67,16 @@ test "a canceled working job plays on to its finish, and still earns nothing" {
   player.press(escape)
   expect player.score() == 548
   expect player.selected_job() == "22:50 4 CIPHER ran 50 min 4 min from finishing"
+}
+
+test "the lamps turn green at a finish, and one that the night never reached is told in red" {
+  var player = replaying_cipher()
+  player.press(end + left)
+  expect player.minute() == 53 and replayed_job(player.frame()).lit_styles() == [amber]
+  player.press(right)
+  panel = replayed_job(player.frame())
+  expect player.minute() == 54 and panel.lit_styles() == [green]
+  expect panel.line(6) == "would have finished" and panel.line_styles(6) == [red]
 }
 
 test "a job that finished on the stroke of six opens at its finish, with its points" {
@@ -216,6 +227,14 @@ test "each of the six keys moves and pauses" {
   player.press(" " + key)
   player.wait(2s)
   expect player.minute() == minute and player.is_paused()
+}
+
+test "the bar fills as the minutes pass, and is only full at the end" {
+  (minute, filled) = each((0, 0), (27, 12), (53, 23), (54, 24))
+  var player = replaying_cipher()
+  player.press(right.repeat(minute))
+  expect player.minute() == minute
+  expect player.progress_bar() == "━".repeat(filled) + "─".repeat(24 - filled)
 }
 
 test "space does nothing at the end" {

@@ -137,6 +137,14 @@ fn lit_style_at(night: Night, place: Place) -> Style? {
 
 // The copy
 
+test "until something is frozen, the copy's panel says what f does" {
+  var player = paused_night_one()
+  panel = player.rooms_copy()
+  expect panel.title() == "FROZEN COPY"
+  expect panel.all_lines()
+    == ["", "Press f to hold", "one pattern here", "and see whether", "it comes back.", "", ""]
+}
+
 test "a row is marked in a cabinet and its copy only while it matches the copy" {
   (row, unchanged): (Row, Str) =
     each((0, "BCDE"), (1, "ACDE"), (2, "ABDE"), (3, "ABCE"), (4, "ABCD"))
@@ -175,8 +183,7 @@ test "the queue shows its first five jobs in order, and how many wait" {
   (payroll, cipher, ledger) = (working(9), looping(9), showing([0; 5]))
   night = Night.new(List.filled(6, payroll) + [cipher, ledger, ledger, payroll, cipher, ledger])
   panel = queue_in(room_of(night))
-  expect List.filled_by(7, at => panel.line(at))
-    == ["CIPHER", "LEDGER", "LEDGER", "PAYROLL", "CIPHER", "", "6 waiting"]
+  expect panel.all_lines() == ["CIPHER", "LEDGER", "LEDGER", "PAYROLL", "CIPHER", "", "6 waiting"]
 }
 
 test "the advice on the chosen job is named, and fits on the screen" {
