@@ -29,7 +29,6 @@ pub type Operation =
   | fill                           // Lamps move left, and a lit one comes in on the right.
   | twist                          // Lamps move left, and the first comes back inverted.
   | light(Row)                     // Lights the lamps that are lit in that row.
-  | put_out(Row)                   // Puts out the lamps that are lit in that row.
   | jumble(Row, Counter, Counter)  // Becomes that row times one number, plus another.
 
 // Changes one row, if all of the conditions hold.
@@ -59,7 +58,6 @@ fn Operation.applied(self, value: Counter, lamps: Lamps) -> Counter {
     :fill => wrapped(value * 2 + 1)
     :twist => wrapped(value * 2 + 1 - value / 32)
     :light(row) => value | lamps[row]
-    :put_out(row) => value & (all_lit - lamps[row])
     :jumble(row, factor, offset) => wrapped(lamps[row] * factor + offset)
   }
 }

@@ -19,10 +19,7 @@ test "lamps move along a row" {
   expect result_of(:twist, 0b000011) == 0b000111 and result_of(:twist, 0b111110) == 0b111100
 }
 
-test "one row lights or puts out another's lamps" {
-  expect result_of(:light(1), 0b000101) == 0b001101
-  expect result_of(:put_out(1), 0b000101) == 0b000001
-}
+test "one row lights another's lamps" { expect result_of(:light(1), 0b000101) == 0b001101 }
 
 test "an instruction sees the ones above it, and needs all of its conditions" {
   program = Program {
