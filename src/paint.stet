@@ -63,6 +63,7 @@ pub fn bar(
 
 // Lists keys, each with what it does.
 pub fn key_help(edit frame: Frame, row: Int, keys: [(Str, Str)]) {
+  // This draws nothing, but it sets the place where the first `append` starts.
   frame.put(1, row, "", plain)
   append_keys(edit frame, keys)
 }

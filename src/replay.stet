@@ -60,7 +60,8 @@ spec fn keeps_watch(before: Replay, after: Replay) -> Bool {
   }
 }
 
-// A loop ends one whole loop after its first repeat or the opening minute, whichever is later.
+// Whether a replay ends at this minute. A working job's ends at its finish. A loop's ends one whole
+// loop after its first repeat or the opening minute, whichever is later.
 spec fn is_last_minute(opening: Run, minute: Int) -> Bool {
   match opening.job.fate {
     :finishes(length) => minute == length
@@ -224,14 +225,14 @@ pub type CopyOutcome =
 // Returns none for a working job, which no copy could have matched.
 pub fn copy_outcome(entry: Entry) -> CopyOutcome? {
   spec job = entry.run.job
-  spec history = entry.copy_history
+  spec copy_history = entry.copy_history
 
   claim match result {
     none => job.fate is :finishes(_)
-    some(:matched(at)) => history.matched_at == at
-    some(:never_frozen) => history.matched_at is none and history.last_frozen_at is none
+    some(:matched(at)) => copy_history.matched_at == at
+    some(:never_frozen) => copy_history.matched_at is none and copy_history.last_frozen_at is none
     some(:frozen_too_early(at)) | some(:given_up(at, _)) =>
-      history.matched_at is none and history.last_frozen_at == at
+      copy_history.matched_at is none and copy_history.last_frozen_at == at
   }
 
   // However long the player had waited, that pattern would never have come back.

@@ -205,11 +205,13 @@ fn queue_panel(kinds: [Kind]) -> Frame {
 }
 
 fn last_log_line(night: Night) -> Text {
+  claim never panics
+
   entry = night.log.last() else return ""
   what = match entry.ending {
     :finished => "finished"
     :canceled => "was canceled"
-    :met_dawn => "met the dawn"
+    :met_dawn => panic("a job that meets the dawn is never in the log")
   }
 
   job = "{entry.run.job.kind.title} in cabinet {entry.place + 1}"
