@@ -3,11 +3,14 @@ import extra/tui { Frame }
 import ./machine { is_lit, lamps_per_row, row_count }
 import ./night { Entry }
 import ./paint { amber, bright, faint, green, ice, muted, plain, red }
+import ./panels
 import ./replay { CopyOutcome, Replay, copy_outcome }
-import ./room
 
-const panel_size = (23, 9)
+// This is wider than a cabinet in the room, so that "would have finished" fits.
+const job_panel_width = 23
 const facts_left = 44
+
+const nothing_dimmed = [false; row_count]
 
 // The chart has room for the longest loop, and for the minute in which it repeats.
 const chart_minutes = 73
@@ -18,9 +21,9 @@ const axis_row = chart_top + lamps_per_row
 pub fn draw(edit frame: Frame, replay: Replay) {
   draw_header(edit frame, replay)
   frame.put_frame(0, 1, job_panel(replay))
-  frame.put_frame(panel_size.0, 1, copy_panel(replay))
+  frame.put_frame(job_panel_width, 1, copy_panel(replay))
   draw_facts(edit frame, replay.entry)
-  room.draw_advice(edit frame, 10, replay.entry.run.job.kind)
+  panels.draw_advice(edit frame, 10, replay.entry.run.job.kind)
   draw_chart(edit frame, replay)
   draw_keys(edit frame)
 }
@@ -35,15 +38,19 @@ fn draw_header(edit frame: Frame, replay: Replay) {
 
 fn job_panel(replay: Replay) -> Frame {
   job = replay.entry.run.job
-  var panel = paint.blank(panel_size)
+  var panel = paint.blank((job_panel_width, panels.height))
   paint.border(edit panel, :light, faint, "{replay.entry.place + 1} {job.kind.title}", bright)
-  room.draw_row_letters(edit panel, job.program.goal)
   lit_style = if replay.shows_finish() { green } else { amber }
   lamps = replay.lamps_at(replay.minute)
-  room.draw_lamps(edit panel, lamps, [false; row_count], lit_style)
-  if replay.frozen is some(frozen) { room.mark_matching_rows(edit panel, frozen.lamps, lamps) }
+  panels.draw_job(
+    edit panel,
+    job.program.goal,
+    lamps,
+    replay.frozen?.lamps,
+    nothing_dimmed,
+    lit_style,
+  )
   panel.put(18, 1 + replay.charted_row, "<", ice)
-  panel.put(2, 6, room.goal_text(job.program.goal), plain)
   if not replay.shows_finish() {
     panel.put(2, 7, "minute {replay.minute}", muted)
   } else if replay.entry.ending is :finished {
@@ -59,21 +66,15 @@ fn job_panel(replay: Replay) -> Frame {
 
 fn copy_panel(replay: Replay) -> Frame {
   title = "REPLAY'S COPY"
-  frozen = replay.frozen else return room.no_copy_panel(title)
-
-  var panel = paint.blank(room.panel_size)
-  paint.border(edit panel, :light, ice, title, ice)
-  room.draw_row_letters(edit panel, none)
-  room.draw_lamps(edit panel, frozen.lamps, [false; row_count], ice)
-  room.mark_matching_rows(edit panel, frozen.lamps, replay.lamps_at(replay.minute))
-  panel.put(2, 6, "frozen at {frozen.age}", plain)
-  if replay.matched_at is some(minute) {
-    panel.put(2, 7, "matched at {minute}", red)
-  } else {
-    panel.put(2, 7, "no repeat yet", muted)
-  }
-
-  panel
+  frozen = replay.frozen else return panels.no_copy_panel(title)
+  panels.copy_panel(
+    title,
+    frozen.lamps,
+    live: replay.lamps_at(replay.minute),
+    is_dimmed: nothing_dimmed,
+    when_frozen: "frozen at {frozen.age}",
+    repeat_notice: replay.matched_at.map(minute => "matched at {minute}"),
+  )
 }
 
 fn draw_facts(edit frame: Frame, entry: Entry) {
@@ -115,7 +116,7 @@ fn copy_text(outcome: CopyOutcome) -> Text {
 fn draw_chart(edit frame: Frame, replay: Replay) {
   leftmost = replay.minute + 1 - chart_minutes
   first = max(leftmost, 0)
-  frame.put(1, chart_top - 1, "Row {room.row_letters[replay.charted_row]}", ice)
+  frame.put(1, chart_top - 1, "Row {panels.row_letters[replay.charted_row]}", ice)
   frame.append(" from minute {first} to {replay.minute}, with its leftmost lamp on top", muted)
   for lamp in 0..lamps_per_row { frame.put(1, chart_top + lamp, "{lamp + 1}", muted) }
   for minute in first..=replay.minute {

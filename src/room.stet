@@ -2,21 +2,18 @@
 // `hides_every_fate` proves that nothing does.
 part room_secrecy
 
-import extra/tui { Frame, Style }
+import extra/tui { Frame }
 import ./app { App }
 import ./cabinet { Cabinet }
 import ./job { Run }
 import ./kinds { Kind }
-import ./machine { Goal, Lamps, Row, is_lit, lamps_per_row }
 import ./night { Entry, Minute, Night, Place, cabinet_count, clock_time, night_minutes }
 import ./paint { amber, bright, faint, green, ice, muted, plain, red }
+import ./panels
 import ./speed { Speed }
 
 // The cabinets stand in two rows, with a column of other panels to their right.
 pub const cabinets_across = 3
-pub const panel_size = (20, 9)
-
-pub const row_letters = ["A", "B", "C", "D", "E"]
 
 // The helpers that have loops are given only what they show, which lets the proof skip over them.
 pub fn draw(edit frame: Frame, app: App) {
@@ -25,19 +22,13 @@ pub fn draw(edit frame: Frame, app: App) {
   put_cabinets(edit frame, cabinet_panels(night, app.selected))
   put_panel(edit frame, cabinets_across, 0, copy_panel(night))
   put_panel(edit frame, cabinets_across, 1, queue_panel(night.queue.map(job => job.kind)))
-  draw_advice(edit frame, 19, night.cabinets[app.selected]?.run.job.kind)
+  panels.draw_advice(edit frame, 19, night.cabinets[app.selected]?.run.job.kind)
   frame.put(1, 20, last_log_line(night), muted)
   if app.screen is :confirming_quit {
     draw_quit_question(edit frame)
   } else {
     draw_keys(edit frame)
   }
-}
-
-pub fn draw_advice(edit frame: Frame, row: Int, chosen: Kind?) {
-  kind = chosen else return
-  frame.put(1, row, "{kind.title}: ", bright)
-  frame.append(kind.advice, plain)
 }
 
 fn draw_quit_question(edit frame: Frame) {
@@ -61,11 +52,11 @@ fn draw_keys(edit frame: Frame) {
 }
 
 fn put_panel(edit frame: Frame, across: Size, down: Size, panel: Frame) {
-  frame.put_frame(across * panel_size.0, 1 + down * panel_size.1, panel)
+  frame.put_frame(across * panels.width, 1 + down * panels.height, panel)
 }
 
-fn put_cabinets(edit frame: Frame, panels: [Frame]) {
-  for place, panel in panels {
+fn put_cabinets(edit frame: Frame, cabinets: [Frame]) {
+  for place, panel in cabinets {
     put_panel(edit frame, place % cabinets_across, place / cabinets_across, panel)
   }
 }
@@ -86,7 +77,7 @@ fn cabinet_panels(night: Night, selected: Place) -> List<Frame> {
 }
 
 fn cabinet_panel(occupant: Cabinet?, place: Place, is_selected: Bool) -> Frame {
-  var panel = paint.blank(panel_size)
+  var panel = panels.blank()
   weight: paint.Border = if is_selected { :heavy } else { :light }
   border_style = if is_selected { bright } else { faint }
   cabinet = occupant else {
@@ -100,12 +91,15 @@ fn cabinet_panel(occupant: Cabinet?, place: Place, is_selected: Bool) -> Frame {
   title = "{place + 1} {run.job.kind.title}"
   paint.border(edit panel, weight, border_style, title, if is_selected { bright } else { plain })
 
-  goal = run.job.program.goal
-  draw_row_letters(edit panel, goal)
   lit_style = if cabinet.is_running() { amber } else { green }
-  draw_lamps(edit panel, run.lamps, cabinet.is_dimmed, lit_style)
-  panel.put(2, 6, goal_text(goal), plain)
-  if cabinet.frozen is some(frozen) { mark_matching_rows(edit panel, frozen.lamps, run.lamps) }
+  panels.draw_job(
+    edit panel,
+    run.job.program.goal,
+    run.lamps,
+    cabinet.frozen?.lamps,
+    cabinet.is_dimmed,
+    lit_style,
+  )
   if not cabinet.is_running() {
     panel.put(2, 7, "FINISHED +{run.age}", green)
   } else if cabinet.has_repeated() {
@@ -118,83 +112,24 @@ fn cabinet_panel(occupant: Cabinet?, place: Place, is_selected: Bool) -> Frame {
   panel
 }
 
-pub fn draw_row_letters(edit panel: Frame, goal: Goal?) {
-  for row, letter in row_letters {
-    is_watched = goal is some(wanted) and is_in_goal(wanted, row)
-    panel.put(2, 1 + row, letter, if is_watched { bright } else { muted })
-  }
-}
-
 fn copy_panel(night: Night) -> Frame {
   holder = night.cabinets.find_where(cabinet => cabinet?.frozen is not none)
-  place = holder else return no_copy_panel("FROZEN COPY")
+  place = holder else return panels.no_copy_panel("FROZEN COPY")
   cabinet = night.cabinets[place] else panic("that cabinet has the copy")
   frozen = cabinet.frozen else panic("that cabinet has the copy")
 
-  var panel = paint.blank(panel_size)
-  paint.border(edit panel, :light, ice, "COPY OF {place + 1}", ice)
-  draw_row_letters(edit panel, none)
-  draw_lamps(edit panel, frozen.lamps, cabinet.is_dimmed, ice)
-  mark_matching_rows(edit panel, frozen.lamps, cabinet.run.lamps)
-  panel.put(2, 6, "{cabinet.minutes_occupied() - frozen.age} min ago", plain)
-  if cabinet.has_repeated() {
-    panel.put(2, 7, "job has repeated", red)
-  } else {
-    panel.put(2, 7, "no repeat yet", muted)
-  }
-
-  panel
-}
-
-pub fn no_copy_panel(title: Str) -> Frame {
-  var panel = paint.blank(panel_size)
-  paint.border(edit panel, :light, faint, title, plain)
-  for at, line in ["Press f to hold", "one pattern here", "and see whether", "it comes back."] {
-    panel.put(2, 2 + at, line, muted)
-  }
-
-  panel
-}
-
-pub fn mark_matching_rows(edit panel: Frame, frozen: Lamps, live: Lamps) {
-  for row, counter in frozen {
-    if counter == live[row] { panel.put(16, 1 + row, "=", ice) }
-  }
-}
-
-// A dimmed row has smaller lamps, so that it looks dim even without colors, and can still be read.
-pub fn draw_lamps(edit panel: Frame, lamps: Lamps, is_dimmed: [Bool], lit_style: Style) {
-  for row, counter in lamps {
-    for lamp in 0..lamps_per_row {
-      (shape, style) = match (is_lit(counter, lamp), is_dimmed[row]) {
-        (true, false) => ("●", lit_style)
-        (false, false) => ("○", faint)
-        (true, true) => ("•", muted)
-        (false, true) => ("·", faint)
-      }
-
-      panel.put(4 + 2 * lamp, 1 + row, shape, style)
-    }
-  }
-}
-
-fn is_in_goal(goal: Goal, row: Row) -> Bool {
-  match goal {
-    :dark(only) | :full(only) => row == only
-    :same(first, second) => row == first or row == second
-  }
-}
-
-pub fn goal_text(goal: Goal) -> Text {
-  match goal {
-    :dark(row) => "until {row_letters[row]} is dark"
-    :full(row) => "until {row_letters[row]} is full"
-    :same(first, second) => "until {row_letters[first]} equals {row_letters[second]}"
-  }
+  panels.copy_panel(
+    "COPY OF {place + 1}",
+    frozen.lamps,
+    live: cabinet.run.lamps,
+    is_dimmed: cabinet.is_dimmed,
+    when_frozen: "{cabinet.minutes_occupied() - frozen.age} min ago",
+    repeat_notice: if cabinet.has_repeated() { "job has repeated" } else { none },
+  )
 }
 
 fn queue_panel(kinds: [Kind]) -> Frame {
-  var panel = paint.blank(panel_size)
+  var panel = panels.blank()
   paint.border(edit panel, :light, faint, "QUEUE", plain)
   for at, kind in kinds.first_items(5) {
     panel.put(2, 1 + at, kind.title, if at == 0 { plain } else { muted })

@@ -1,9 +1,9 @@
 // Reads what the room draws. Its keys are tested in view.tests.
-import extra/tui
+import extra/tui { Style }
 import ./dealer
 import ./eyes { cabinet_at, copy_in, queue_in }
 import ./job { Job }
-import ./machine { Instruction, Program }
+import ./machine { Goal, Instruction, Lamps, Program, Row }
 import ./player { paused_night_one, playing }
 import ./samples { counting_to, looping, showing, stuck, working }
 
