@@ -3,7 +3,7 @@ import extra/term_ui as ui
 import extra/tui { Frame, Key }
 import ./app { App, Exit, ListPosition, random_night }
 import ./briefing
-import ./morning
+import ./report_screen
 import ./paint
 import ./replay { Replay }
 import ./replay_screen
@@ -100,12 +100,13 @@ fn speed_keys(edit speed: Speed) {
 
 fn show_morning(edit app: App, summary: Report) {
   centered((edit frame) => {
-    morning.draw(edit frame, summary, app.number, app.report_position, app.leaving)
+    report_screen.draw(edit frame, summary, app.number, app.report_position, app.leaving)
   })
 
   if app.leaving is some(exit) { return leaving_keys(edit app, exit) }
   list_keys(edit app.report_position, summary)
-  if ui.is_pressed(:enter) and morning.selected_entry(summary, app.report_position) is some(entry) {
+  if ui.is_pressed(:enter)
+      and report_screen.selected_entry(summary, app.report_position) is some(entry) {
     app.replay = Replay.new(entry, app.speed)
   }
 
@@ -125,10 +126,15 @@ fn leaving_keys(edit app: App, exit: Exit) {
 }
 
 fn list_keys(edit position: ListPosition, summary: Report) {
-  if ui.is_pressed(:up) { position = morning.one_job_on(summary, position, :up) }
-  if ui.is_pressed(:down) { position = morning.one_job_on(summary, position, :down) }
-  if ui.is_pressed(:page_up) { position = morning.one_page_on(summary, position, :up) }
-  if ui.is_pressed(:page_down) { position = morning.one_page_on(summary, position, :down) }
+  if ui.is_pressed(:up) { position = report_screen.one_job_on(summary, position, :up) }
+  if ui.is_pressed(:down) {
+    position = report_screen.one_job_on(summary, position, :down)
+  }
+
+  if ui.is_pressed(:page_up) { position = report_screen.one_page_on(summary, position, :up) }
+  if ui.is_pressed(:page_down) {
+    position = report_screen.one_page_on(summary, position, :down)
+  }
 }
 
 // This is given the replay alone, so that no key can change the report or the room.
