@@ -12,7 +12,16 @@ pub type NightNumber = Int where it >= 1
 pub fn random_night() -> NightNumber { 1 + Random.below(99_999) }
 
 // The night only passes in the room.
-pub type Screen = briefing | room | confirming_quit | morning(Report)
+pub type Screen = briefing | room | confirming_quit | morning(Morning)
+
+// What's on show after dawn, and the report that lies behind it.
+pub type Morning {
+  pub readonly report: Report,
+  pub position: ListPosition = ListPosition {},
+  pub screen: MorningScreen = :report,
+}
+
+pub type MorningScreen = report | confirming_exit(Exit) | replay(Replay)
 
 // Which of the report's jobs is selected, counting from the top, and how many lines of the list
 // have scrolled out of sight.
@@ -29,11 +38,6 @@ pub data App {
   dealt: List<Job>,
   night: Night,
   screen: Screen = :briefing,
-  report_position: ListPosition = ListPosition {},
-  // While this is open, it's shown in place of the morning report.
-  replay: Replay? = none,
-  // While this is set, the morning report asks whether to leave that way.
-  leaving: Exit? = none,
   selected: Place = 0,
   speed: Speed = :steady,
   is_paused: Bool = false,
@@ -49,13 +53,15 @@ pub fn App.pass_minute(edit self) {
 
   // The report is of the night as it ended, and no fate is shown before then.
   claim if @night.is_over() {
-    @screen is :morning(summary) and summary == Report.new(@night, @dealt)
+    @screen is :morning(morning) and morning.report == Report.new(@night, @dealt)
   } else {
     @screen == old @screen
   }
 
   @night.advance()
-  if @night.is_over() { @screen = :morning(Report.new(@night, @dealt)) }
+  if @night.is_over() {
+    @screen = :morning(Morning { report: Report.new(@night, @dealt) })
+  }
 }
 
 // Going off one end of the room comes back at the other.

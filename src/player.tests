@@ -7,6 +7,7 @@ import ./eyes { Chart, Panel, cabinet_at, chart_in, copy_in, facts_in, replayed_
 import ./job { Job }
 import ./machine { Lamps }
 import ./night { Night, Place }
+import ./report { Report }
 import ./samples { working }
 import ./view
 
@@ -139,6 +140,17 @@ pub fn Player.advice(edit self) -> Text { @screen().lines()[19].trim() }
 pub fn Player.log_line(edit self) -> Text { @screen().lines()[20].trim() }
 
 // Reading the report
+
+// The report that's held, whatever is on show in front of it.
+pub fn Player.report(self) -> Report? {
+  if @app.screen is :morning(morning) { morning.report } else { none }
+}
+
+// How many jobs are above the selected one.
+pub fn Player.selected_index(self) -> Size {
+  :morning(morning) = @app.screen else panic("it isn't morning")
+  morning.position.selected
+}
 
 pub fn Player.score(edit self) -> Int? { (try @screen().lines()[2].words().get(4)).to_int() }
 

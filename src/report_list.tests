@@ -97,7 +97,7 @@ test "there's no number below the list if only headings are left" {
   player.wait_for_morning()
   expect player.footer() == "↓ 83 more"
   player.press(page_down.repeat(8))
-  expect player.app.report_position.selected == 95
+  expect player.selected_index() == 95
   expect player.screen().contains("Finished: 0 jobs") and player.footer() == ""
   player.press(up.repeat(9))
   expect player.screen().contains("Finished: 0 jobs") and player.footer() == ""
@@ -131,7 +131,7 @@ test "the number below the list is that of the jobs below, wherever the headings
     list = player.screen().lines()[8..22].map(line => copy line)
     marked_at = list.find_where(line => line.starts_with(" > ")) else 0
     in_view_from_mark = list[marked_at..].count(line => line.contains(" ran "))
-    below = total - player.app.report_position.selected - in_view_from_mark
+    below = total - player.selected_index() - in_view_from_mark
     is_heading_left = finished == 0 and not list.any(line => line.contains("Finished: 0 jobs"))
     expect player.footer()
       == if below > 0 { "↓ {below} more" } else if is_heading_left { "↓ more" } else { "" }

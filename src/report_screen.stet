@@ -1,6 +1,6 @@
 // Draws the morning report, and moves the selection through its list.
 import extra/tui { Frame, Style }
-import ./app { Exit, ListPosition }
+import ./app { Exit, ListPosition, Morning }
 import ./night { Entry, clock_time }
 import ./paint { amber, bright, green, ice, muted, plain, red }
 import ./report { Report, closeness }
@@ -59,13 +59,8 @@ fn job_line_numbers(list: [Line]) -> List<Size> {
   numbers
 }
 
-pub fn draw(
-  edit frame: Frame,
-  summary: Report,
-  night_number: Int,
-  position: ListPosition,
-  leaving: Exit?,
-) {
+pub fn draw(edit frame: Frame, morning: Morning, night_number: Int) {
+  (summary, position) = (morning.report, morning.position)
   frame.put(1, 0, "MORNING REPORT", amber)
   frame.append("  night {night_number}", muted)
   draw_scores(edit frame, summary)
@@ -92,7 +87,11 @@ pub fn draw(
     frame.put(3, list_top + list_rows, more, muted)
   }
 
-  if leaving is some(exit) { draw_question(edit frame, exit) } else { draw_keys(edit frame) }
+  if morning.screen is :confirming_exit(exit) {
+    draw_question(edit frame, exit)
+  } else {
+    draw_keys(edit frame)
+  }
 }
 
 // This takes only the row of keys, so that all of the report stays in view.

@@ -82,7 +82,7 @@ test "n asks before another night, and the report is as it was if I stay" {
   player.press(down + enter + "q")
   expect player.screen() == asking
   player.press("n")
-  expect player.screen() == report and player.app.report_position.selected == 1
+  expect player.screen() == report and player.selected_index() == 1
   player.press("y")
   expect player.screen() == report
   player.press("ny")
@@ -123,14 +123,14 @@ type Choices = List<u8> where it.size <= 60
 test "only y at the question loses the report" (choices: Choices) {
   var player = playing([looping(9), working(20)])
   player.wait_for_morning()
-  report = copy player.app.screen
+  report = player.report() else panic("it isn't morning")
   for choice in choices {
     is_asking = player.screen().contains(question)
     events = player.session.active_events()
     event = events[choice % events.size]
     player.session.send_event(event)
     player.wait(125ms)
-    is_lost = player.session.has_quit() or player.app.screen != report
+    is_lost = player.session.has_quit() or player.report() != report
     expect is_lost == (is_asking and event == Event.key(:char('y'), :plain))
     if is_lost { return }
   }

@@ -1,13 +1,13 @@
 // Which screen is shown, and what each key does there.
 import extra/term_ui as ui
 import extra/tui { Frame, Key }
-import ./app { App, Exit, ListPosition, random_night }
+import ./app { App, Exit, ListPosition, Morning, random_night }
 import ./briefing
-import ./report_screen
 import ./paint
 import ./replay { Replay }
 import ./replay_screen
 import ./report { Report }
+import ./report_screen
 import ./room
 import ./speed { Speed }
 
@@ -16,12 +16,13 @@ pub fn show(edit app: App) {
   ui.with_size((columns, rows) => {
     // The lamps are a job's entire state, so the night waits unless all of them can be seen.
     if columns < paint.columns or rows < paint.rows { return ask_for_space() }
-    match app.screen {
+    match edit app.screen {
       :briefing => show_briefing(edit app)
       :room => show_room(edit app)
       :confirming_quit => show_quit_question(edit app)
-      :morning(_) if app.replay is not none => show_replay(edit app.replay)
-      :morning(summary) => show_morning(edit app, summary)
+      :morning(morning) => if show_morning(edit morning, app.number, app.speed) is some(exit) {
+        leave_report(edit app, exit)
+      }
     }
   })
 }
@@ -98,31 +99,44 @@ fn speed_keys(edit speed: Speed) {
   if ui.is_pressed(:char('+')) or ui.is_pressed(:char('=')) { speed = speed.faster() }
 }
 
-fn show_morning(edit app: App, summary: Report) {
-  centered((edit frame) => {
-    report_screen.draw(edit frame, summary, app.number, app.report_position, app.leaving)
-  })
-
-  if app.leaving is some(exit) { return leaving_keys(edit app, exit) }
-  list_keys(edit app.report_position, summary)
-  if ui.is_pressed(:enter)
-      and report_screen.selected_entry(summary, app.report_position) is some(entry) {
-    app.replay = Replay.new(entry, app.speed)
-  }
-
-  if ui.is_pressed(:char('n')) { app.leaving = :another_night }
-  if ui.is_pressed(:char('q')) { app.leaving = :quit }
-}
-
-fn leaving_keys(edit app: App, exit: Exit) {
-  if ui.is_pressed(:char('y')) {
-    match exit {
-      :quit => ui.quit()
-      :another_night => app = App { ..App.new(random_night()), screen: :room, speed: app.speed }
+// Returns the way out, once the player has confirmed one.
+fn show_morning(edit morning: Morning, night_number: Int, speed: Speed) -> Exit? {
+  match edit morning.screen {
+    :report => show_report(edit morning, night_number, speed)
+    :confirming_exit(exit) => return show_exit_question(edit morning, night_number, copy exit)
+    :replay(replay) => {
+      show_replay(edit replay)
+      if ui.is_pressed(:escape) or ui.is_pressed(:char('q')) { morning.screen = :report }
     }
   }
 
-  if ui.is_pressed(:char('n')) or ui.is_pressed(:escape) { app.leaving = none }
+  none
+}
+
+fn show_report(edit morning: Morning, night_number: Int, speed: Speed) {
+  centered((edit frame) => report_screen.draw(edit frame, morning, night_number))
+  list_keys(edit morning.position, morning.report)
+  if ui.is_pressed(:enter)
+      and report_screen.selected_entry(morning.report, morning.position) is some(entry) {
+    morning.screen = :replay(Replay.new(entry, speed))
+  }
+
+  if ui.is_pressed(:char('n')) { morning.screen = :confirming_exit(:another_night) }
+  if ui.is_pressed(:char('q')) { morning.screen = :confirming_exit(:quit) }
+}
+
+fn show_exit_question(edit morning: Morning, night_number: Int, exit: Exit) -> Exit? {
+  centered((edit frame) => report_screen.draw(edit frame, morning, night_number))
+  if ui.is_pressed(:char('y')) { return exit }
+  if ui.is_pressed(:char('n')) or ui.is_pressed(:escape) { morning.screen = :report }
+  none
+}
+
+fn leave_report(edit app: App, exit: Exit) {
+  match exit {
+    :quit => ui.quit()
+    :another_night => app = App { ..App.new(random_night()), screen: :room, speed: app.speed }
+  }
 }
 
 fn list_keys(edit position: ListPosition, summary: Report) {
@@ -138,8 +152,7 @@ fn list_keys(edit position: ListPosition, summary: Report) {
 }
 
 // This is given the replay alone, so that no key can change the report or the room.
-fn show_replay(edit open: Replay?) {
-  edit replay = open else return
+fn show_replay(edit replay: Replay) {
   centered((edit frame) => replay_screen.draw(edit frame, replay))
   steps: [(Key, Int); 4] = [(:left, -1), (:right, 1), (:page_up, -10), (:page_down, 10)]
   for (key, minutes) in steps {
@@ -154,5 +167,4 @@ fn show_replay(edit open: Replay?) {
   if ui.is_pressed(:char(' ')) { replay.toggle_play() }
   speed_keys(edit replay.speed)
   if replay.is_playing and ui.every("replay", replay.speed.minute) { replay.play_minute() }
-  if ui.is_pressed(:escape) or ui.is_pressed(:char('q')) { open = none }
 }
