@@ -4,6 +4,7 @@ import ./job { Job }
 import ./night { Night, Place, cabinet_count }
 import ./replay { Replay }
 import ./report { Report }
+import ./report_list { ReportList }
 import ./speed { Speed }
 
 pub type NightNumber = Int where it >= 1
@@ -17,15 +18,13 @@ pub type Screen = briefing | room | confirming_quit | morning(Morning)
 // What's on show after dawn, and the report that lies behind it.
 pub type Morning {
   pub readonly report: Report,
-  pub position: ListPosition = ListPosition {},
+  pub list: ReportList,
   pub screen: MorningScreen = :report,
 }
 
 pub type MorningScreen = report | confirming_exit(Exit) | replay(Replay)
 
-// Which of the report's jobs is selected, counting from the top, and how many lines of the list
-// have scrolled out of sight.
-pub data ListPosition { selected: Size = 0, scroll: Size = 0 }
+fn Morning.new(take report: Report) -> Morning { Morning { list: ReportList.new(report), report } }
 
 // The ways to leave the morning report, which can't be opened again.
 pub table Exit  | label: Str {
@@ -53,15 +52,15 @@ pub fn App.pass_minute(edit self) {
 
   // The report is of the night as it ended, and no fate is shown before then.
   claim if @night.is_over() {
-    @screen is :morning(morning) and morning.report == Report.new(@night, @dealt)
+    @screen is :morning(morning)
+      and morning.report == Report.new(@night, @dealt)
+      and morning.list == ReportList.new(morning.report)
   } else {
     @screen == old @screen
   }
 
   @night.advance()
-  if @night.is_over() {
-    @screen = :morning(Morning { report: Report.new(@night, @dealt) })
-  }
+  if @night.is_over() { @screen = :morning(Morning.new(Report.new(@night, @dealt))) }
 }
 
 // Going off one end of the room comes back at the other.

@@ -149,7 +149,7 @@ pub fn Player.report(self) -> Report? {
 // How many jobs are above the selected one.
 pub fn Player.selected_index(self) -> Size {
   :morning(morning) = @app.screen else panic("it isn't morning")
-  morning.position.selected
+  morning.list.position.selected
 }
 
 pub fn Player.score(edit self) -> Int? { (try @screen().lines()[2].words().get(4)).to_int() }

@@ -1,12 +1,12 @@
 // Which screen is shown, and what each key does there.
 import extra/term_ui as ui
 import extra/tui { Frame, Key }
-import ./app { App, Exit, ListPosition, Morning, random_night }
+import ./app { App, Exit, Morning, random_night }
 import ./briefing
 import ./paint
 import ./replay { Replay }
 import ./replay_screen
-import ./report { Report }
+import ./report_list { ReportList }
 import ./report_screen
 import ./room
 import ./speed { Speed }
@@ -115,14 +115,20 @@ fn show_morning(edit morning: Morning, night_number: Int, speed: Speed) -> Exit?
 
 fn show_report(edit morning: Morning, night_number: Int, speed: Speed) {
   centered((edit frame) => report_screen.draw(edit frame, morning, night_number))
-  list_keys(edit morning.position, morning.report)
-  if ui.is_pressed(:enter)
-      and report_screen.selected_entry(morning.report, morning.position) is some(entry) {
+  list_keys(edit morning.list)
+  if ui.is_pressed(:enter) and morning.list.selected_entry() is some(entry) {
     morning.screen = :replay(Replay.new(entry, speed))
   }
 
   if ui.is_pressed(:char('n')) { morning.screen = :confirming_exit(:another_night) }
   if ui.is_pressed(:char('q')) { morning.screen = :confirming_exit(:quit) }
+}
+
+fn list_keys(edit list: ReportList) {
+  if ui.is_pressed(:up) { list.move_one_job(:up) }
+  if ui.is_pressed(:down) { list.move_one_job(:down) }
+  if ui.is_pressed(:page_up) { list.move_one_page(:up) }
+  if ui.is_pressed(:page_down) { list.move_one_page(:down) }
 }
 
 fn show_exit_question(edit morning: Morning, night_number: Int, exit: Exit) -> Exit? {
@@ -136,18 +142,6 @@ fn leave_report(edit app: App, exit: Exit) {
   match exit {
     :quit => ui.quit()
     :another_night => app = App { ..App.new(random_night()), screen: :room, speed: app.speed }
-  }
-}
-
-fn list_keys(edit position: ListPosition, summary: Report) {
-  if ui.is_pressed(:up) { position = report_screen.one_job_on(summary, position, :up) }
-  if ui.is_pressed(:down) {
-    position = report_screen.one_job_on(summary, position, :down)
-  }
-
-  if ui.is_pressed(:page_up) { position = report_screen.one_page_on(summary, position, :up) }
-  if ui.is_pressed(:page_down) {
-    position = report_screen.one_page_on(summary, position, :down)
   }
 }
 
