@@ -19,26 +19,31 @@ None.
 13. The number in "↓ N more" is exactly the number of jobs below.
 
 ## Other rules
-- A night runs from 22:00 to 06:00, and a job takes one step a minute. A minute lasts half a second, or a whole one when slow and an eighth when fast.
-- The queue starts with 96 jobs and isn't refilled. Once it runs out, cabinets stand empty.
-- Each six jobs in the queue have one of every kind, and two to four loops.
-- A working job takes 30 to 180 minutes. A loop is 18 to 72 minutes long, and begins within the job's first hour. A copy that's frozen before then never matches.
-- A finished job stays on show for three minutes, and can't be canceled or frozen. A canceled job is replaced at once. Jobs come from the front of the queue, and if several cabinets fall free together, the lowest number is filled first.
+### The night
+- A minute lasts half a second, or a whole one when slow and an eighth when fast.
+- The queue isn't refilled. Once it runs out, cabinets stand empty.
+- A finished job that's on show can't be canceled or frozen. A canceled job is replaced at once. If several cabinets fall free together, the lowest number is filled first.
 - A job that finishes at 06:00 is paid. One that's still running then earns nothing, and the report gives its fate too.
-- The copy compares all five rows, dimmed or not. In the room, a job keeps its mark when the copy moves on. The copy, the mark and the dimming all leave with their job.
+- The copy compares all five rows, dimmed or not. In the room, a job keeps its mark when the copy moves on. The copy, the mark and the dimming stay with a finished job while it's on show, and all leave with their job.
 - Freezing, dimming and canceling work while the night is paused.
-- The night waits during the briefing, during the question about quitting, and while the terminal is too small. Quitting before dawn gives no report. Nothing is saved.
-- q asks first in the room, and in the help after 22:00. It quits at once in the help at 22:00, and while the terminal is too small, even if the report or a replay is open. Ctrl-C always ends the game at once.
-- On the report, q and n ask "Leave this report? It can't be opened again." in place of the row of keys. y then quits, or starts another night in the room at the same speed. n or Escape returns to the report as it was, and other keys do nothing, q included.
+- The night waits during the briefing and the question about quitting. The night and a replay both wait while the terminal is too small.
+
+### Quitting
+- Quitting before dawn gives no report. Nothing is saved.
+- q asks first in the room, and in the briefing after 22:00. It quits at once in the briefing at 22:00, and while the terminal is too small, even if the report or a replay is open. Ctrl-C always ends the game at once.
+- The report's question, "Leave this report? It can't be opened again.", takes the place of its row of keys. y then quits, or starts another night in the room at the same speed. n or Escape stays, and other keys do nothing, q included.
+
+### The report
 - The rival who sees every fate cancels only loops, so that score can be beaten.
 - A score at or below that of canceling nothing gets one of the two lowest ratings. Above that, the rating rises at 45%, 60% and 75% of the score for seeing every fate.
-- One job in the report is selected, at first the top one. The list scrolls to keep it in view, with any headings next to it. Page Up and Page Down move about a screen, and never scroll past a line unseen. Leaving a replay returns to the report as it was.
-- If only headings are left below the report's list, it says "↓ more". If nothing is, it says nothing.
-- A replay counts the job's own minutes, from 0 at its admission, and dims nothing. It opens paused at the minute when the job was canceled, finished or met the dawn.
-- A working job's replay ends at its finish, even beyond a cancel or dawn. A finish that the night never reached "would have finished", and shows no points. A loop's replay ends one whole loop after its first repeat or after its opening minute, whichever is later. So a copy from its last loop is matched by going back.
-- Every key that moves through a replay's minutes pauses it, and stops at the ends. Play stops at the end, where Space does nothing, and waits while the terminal is too small. Each replay starts at the room's speed, and a change of speed is for that replay alone.
-- A replay's chart has one row's lamps, leftmost on top, for the 73 minutes that end with the one shown. Minutes before 0 are blank. It starts on the first row that the goal names. Choosing another stops at A and E, and doesn't pause.
-- A replay always says how and when the job ended, and when it finishes, or when its loop begins and first repeats. For a loop it explains the night's copy by the first of these that fits: it matched, with the minute of the job's first mark; the job was never frozen; its last copy was frozen before the loop began, with that minute; or that copy was given up too soon, with the minutes when it was frozen and would have matched.
-- A replay has one copy of its own. It opens with no copy and no mark, and both go when it's left. f freezes the minute shown and takes the mark away, even if that minute is already the copy's. It doesn't pause. It does nothing at a finish, reached in the night or not, but works at the end of a loop's replay.
-- A replay's copy is compared with every other minute that's reached or jumped over, forward or back. The first one that matches marks the job, and the copy names that minute until the next freeze. Going back to the frozen minute itself gives no mark. "=" always compares the copy with the minute shown.
-- If f arrives in the instant between a minute falling due and its being drawn, it freezes that new minute.
+- One job is selected, at first the top one. The list scrolls to keep it in view, with any headings next to it. Page Up and Page Down move about a screen, and never scroll past a line unseen. The report comes back as it was from a replay or the question.
+- If only headings are left below the list, it says "↓ more". If nothing is, it says nothing.
+
+### Replays
+- A replay's minutes begin at 0, and it dims nothing.
+- A finish that the night never reached, beyond a cancel or dawn, "would have finished", and shows no points.
+- Every key that moves through a replay's minutes pauses it, and stops at the ends. Play stops at the end, where Space does nothing. Each replay starts at the room's speed, and a change of speed is for that replay alone.
+- The chart has the 73 minutes that end with the one shown. Minutes before 0 are blank. It starts on the first row that the goal names. Choosing another stops at A and E, and doesn't pause.
+- A replay gives the minute when its job ended, and those when a loop begins and first repeats. It explains the night's copy of a loop by the first of these that fits: it matched, with the minute of the job's first mark; the job was never frozen; its last copy was frozen before the loop began, with that minute; or that copy was given up too soon, with the minutes when it was frozen and would have matched.
+- A replay opens with no copy and no mark. f doesn't pause, and takes the mark away even if the minute shown is already the copy's. It works at the end of a loop's replay, and a copy from that last loop is matched by going back. If f arrives in the instant between a minute falling due and its being drawn, it freezes that new minute.
+- A replay's copy names the first minute that matched it, until the next freeze. Going back to the frozen minute itself gives no mark.

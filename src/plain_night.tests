@@ -1,5 +1,6 @@
-// A slow, plain version of a night, written from NOTES.md. It shares only the machine with the
-// game, and never looks at a fate: it finds out what would have become of a job by running it.
+// A slow, plain version of a night, written from README.md and NOTES.md. It shares only the machine
+// with the game, and never looks at a fate: it finds out what would have become of a job by running
+// it.
 import ./job { Job }
 import ./machine { Lamps }
 

@@ -1,5 +1,5 @@
-// A slow, plain version of a replay, written from NOTES.md. It starts from the lamps that a plain
-// night showed, and never looks at a fate.
+// A slow, plain version of a replay, written from README.md and NOTES.md. It starts from the lamps
+// that a plain night showed, and never looks at a fate.
 import ./eyes { Chart }
 import ./machine { Lamps }
 import ./plain_night { PlainCabinet }

@@ -103,6 +103,23 @@ test "f freezes a copy, which marks the rows that match and then the repeat" {
   expect player.rooms_copy().line(6).contains("job has repeated")
 }
 
+test "the example in README.md catches and cancels a loop, even if the first pause is late" {
+  delay = each(0, 1, 9)
+  var player = Player { app: App.new(1), session: ui.Session.new((80, 24)) }
+  player.press(" ")
+  player.wait(500ms * delay)
+  player.press(" 6f ")
+  player.wait(11_875ms)
+  expect not player.screen().contains("REPEATS FOREVER")
+  player.wait(125ms)
+  expect player.cabinet(5).matching_rows() == "ABCDE"
+  expect player.cabinet(5).line(6) == "REPEATS FOREVER"
+  player.press("x")
+  expect player.cabinet(5).title() == "6 SEATING"
+  expect player.log_line()
+    == "22:{24 + delay}  PAYROLL in cabinet 6 was canceled after {24 + delay} min."
+}
+
 test "a letter dims a row of the chosen cabinet and of its copy, until it's pressed again" {
   var player = playing(List.filled(7, working(0b101100)))
   player.press("fa")
